@@ -1,0 +1,61 @@
+// The voting rules: all that a replica remembers and checks before it signs a vote.
+import ./block { Block, BlockId, ReplicaId, Vote, genesis_id }
+import ./notary { Notary }
+
+pub type Voter {
+  pub readonly id: ReplicaId,
+  pub readonly last_vote: BlockId = genesis_id,
+  pub readonly lock: BlockId = genesis_id,
+}
+  // A lock only ever moves to a later round.
+  claim every method { @lock == old @lock or @lock.round > (old @lock).round }
+
+pub table Refusal | reason: Str {
+  malformed       | "it isn't well formed"
+  already_voted   | "it has already voted in that round"
+  locked          | "the certificate is no newer than its lock"
+}
+
+pub fn Voter.new(id: ReplicaId) -> Voter { Voter { id } }
+
+// Why this voter won't vote for a block, if it won't.
+pub fn Voter.refusal(self, block: Block, parent: Block, notary: Notary) -> Refusal? {
+  if not (notary.is_well_formed(block)
+      and notary.is_genuine(parent)
+      and block.parent() == parent.id) {
+    return :malformed
+  }
+
+  if block.round() <= @last_vote.round { return :already_voted }
+
+  // A block further up the locked branch has a newer certificate too, so there's no need to walk.
+  if parent.id != @lock and parent.round() <= @lock.round { return :locked }
+  none
+}
+
+// A certified block makes two certificates in a row with its parent's, which locks that parent.
+pub fn Voter.lock_parent_of(edit self, certified: Block) {
+  if certified.parent().round > @lock.round { @lock = certified.parent() }
+}
+
+pub fn Voter.vote(edit self, block: Block, parent: Block, edit notary: Notary) fails Refusal {
+  // Each vote is for a later round than the one before.
+  claim if succeeds {
+    block.round() > (old @last_vote).round and @last_vote == block.id
+  }
+
+  // A vote is for a child of the locked block, or else for a block with a newer certificate.
+  claim if succeeds {
+    block.parent() == old @lock or block.parent().round > (old @lock).round
+  }
+
+  // It votes unless it has a reason not to, and then nothing changes.
+  claim succeeds == ((old self).refusal(block, parent, old notary) is none)
+  claim if succeeds { notary.is_signed(@id, block.id) }
+  claim if fails { self == old self and identical(notary, old notary) }
+
+  if @refusal(block, parent, notary) is some(refusal) { fail refusal }
+  @lock_parent_of(parent)
+  @last_vote = block.id
+  notary.sign(Vote { voter: @id, block: block.id })
+}
