@@ -1,0 +1,55 @@
+// The requests that a replica knows of.
+//
+// A request stays pending until it's committed, and waiting isn't stored: it's whatever is pending
+// and not on the branch being extended. So leaving a branch puts its requests back by itself.
+import ./block { Block, Request }
+
+// Both sets keep their order, so `executed` is the replica's log.
+pub type Pool {
+  pub readonly pending: Set<Request> = Set(),
+  pub readonly executed: Set<Request> = Set(),
+}
+  // A request that has been executed is never pending again.
+  claim every request in @pending { not @executed.has(request) }
+  // No request is lost.
+  claim every method {
+    every request in old @pending { @pending.has(request) or @executed.has(request) }
+  }
+
+pub fn Pool.new() -> Pool { Pool {} }
+
+pub fn Pool.submit(edit self, request: Request) {
+  claim @pending.has(request) or @executed.has(request)
+  claim identical(@executed, old @executed)
+
+  if not @executed.has(request) { @pending.add(request) }
+}
+
+// Executes a committed block's requests. One that a liar has repeated is skipped.
+pub fn Pool.execute(edit self, committed: Block) {
+  claim every request: Request {
+    @executed.has(request) == ((old @executed).has(request) or committed.requests.has(request))
+  }
+
+  @executed.extend(committed.requests)
+  @pending.retain(request => not @executed.has(request))
+}
+
+// The requests that still need a place on this branch, oldest first.
+pub fn Pool.waiting(self, branch: [Block]) -> List<Request> {
+  claim every request: Request {
+    result.has(request)
+      == (@pending.has(request) and every block in branch { not block.requests.has(request) })
+  }
+
+  var carried = Set<Request>()
+  for at, block in branch {
+    invariant every request: Request {
+      carried.has(request) == any i in 0..at { branch[i].requests.has(request) }
+    }
+
+    carried.extend(block.requests)
+  }
+
+  @pending.keys().filter(request => not carried.has(request))
+}
