@@ -1,0 +1,31 @@
+// Turns votes into certificates, and keeps the highest certificate that a replica has seen.
+import ./block { BlockId, Certificate, Vote, genesis_certificate }
+import ./notary { Notary }
+
+pub type Tally {
+  pub readonly highest: Certificate = genesis_certificate,
+  signers: Map<BlockId, List<Bool>> = Map(),
+}
+  claim every method { @highest.block.round >= (old @highest).block.round }
+
+pub fn Tally.new() -> Tally { Tally {} }
+
+pub fn Tally.add_certificate(edit self, certificate: Certificate, notary: Notary) {
+  if not @is_news(certificate.block) or not notary.verifies(certificate) { return }
+  @highest = certificate
+  @signers.retain((block, _) => block.round > certificate.block.round)
+}
+
+pub fn Tally.add_vote(edit self, vote: Vote, notary: Notary) {
+  require notary.committee.has(vote.voter)
+
+  if not @is_news(vote.block) or not notary.is_signed(vote.voter, vote.block) { return }
+  edit signers =
+    @signers.get_or_insert_by(vote.block, () => List.filled(notary.committee.size, false))
+  signers[vote.voter] = true
+  if signers.count(has_signed => has_signed) >= notary.committee.quorum() {
+    @add_certificate(Certificate { block: vote.block, signers }, notary)
+  }
+}
+
+fn Tally.is_news(self, block: BlockId) -> Bool { block.round > @highest.block.round }
