@@ -1,0 +1,199 @@
+// The rules that each replica follows. It has no clock or network of its own: it takes an event,
+// and returns what it wants done.
+import ./block { Block, BlockId, ReplicaId, Request, Round, Vote, genesis_id }
+import ./committee { Committee }
+import ./ledger { Ledger }
+import ./message { Action, Event, Message, Timeout }
+import ./notary { Notary }
+import ./pacemaker { Pacemaker }
+import ./pool { Pool }
+import ./tally { Tally }
+import ./tree { Tree }
+import ./voter { Voter }
+
+pub type Replica {
+  pub readonly voter: Voter,
+  pub readonly ledger: Ledger = Ledger(),
+  pub readonly tree: Tree = Tree(),
+  pub readonly pool: Pool = Pool(),
+  tally: Tally = Tally(),
+  pacemaker: Pacemaker,
+  proposals: Map<Round, Block> = Map(),  // These wait for their round, or for their ancestors.
+  last_proposed: Round = 0,
+  followed: BlockId = genesis_id,   // The last certified block that it locked and committed by.
+  asked_for: Set<BlockId> = Set(),  // What it has tried to fetch since it last set its timer.
+}
+
+pub fn Replica.new(id: ReplicaId, committee: Committee) -> Replica {
+  Replica { voter: Voter(id), pacemaker: Pacemaker(committee) }
+}
+
+pub fn Replica.round(self) -> Round { @pacemaker.round }
+
+// The requests that are neither committed nor on the branch of its highest certificate.
+pub fn Replica.waiting(self) -> List<Request> { @pool.waiting(@tree.branch(@tally.highest.block)) }
+
+pub fn Replica.block(self, id: BlockId) -> read Block? { @tree.get(id) else @ledger.get(id) }
+
+// Takes note of an event, and then applies each rule that has become ready.
+pub fn Replica.handle(edit self, event: Event, edit notary: Notary) -> List<Action> {
+  var out = List<Action>()
+  match event {
+    :start => {}
+    :message(from, message) => @receive(from, message, notary, edit out)
+    :timer(round) => if round == @round() { @time_out(edit out) }
+    :request(request) => {
+      @pool.submit(request)
+      return out
+    }
+  }
+
+  earlier_lock = @voter.lock
+  @advance_round(edit out)
+  @follow_highest(notary, edit out)
+  @vote(edit notary, edit out)
+  if @voter.lock != earlier_lock { out.push(:report(:locked(@voter.lock))) }
+  @propose(edit notary, edit out)
+  out
+}
+
+fn Replica.receive(
+  edit self,
+  from: ReplicaId,
+  message: Message,
+  notary: Notary,
+  edit out: List<Action>,
+) {
+  match message {
+    :proposal(block) => @receive_proposal(from, block, notary)
+    :vote(block) => @tally.add_vote(Vote { voter: from, block }, notary)
+    :timeout(timeout) => {
+      @tally.add_certificate(timeout.highest, notary)
+      @tally.add_vote(Vote { voter: from, block: timeout.last_vote }, notary)
+      @pacemaker.add_timeout(from, timeout.round)
+    }
+    :fetch(top, above) => {
+      found = @history(top, above)
+      if not found.is_empty() { out.push(:send(from, :blocks(found))) }
+    }
+    :blocks(blocks) => for block in blocks {
+      if @store(block, notary) { out.push(:report(:fetched(block.id))) }
+    }
+  }
+}
+
+fn Replica.receive_proposal(edit self, from: ReplicaId, block: Block, notary: Notary) {
+  round = block.round()
+  if round < 1 or from != notary.committee.leader(round) { return }
+  if not notary.is_well_formed(block) { return }
+  _ = @store(block, notary)
+  if round >= @round() and not @proposals.has(round) { @proposals[round] = block }
+}
+
+// Keeps a block and its certificate. Returns false if the block isn't well formed, or isn't new.
+fn Replica.store(edit self, block: Block, notary: Notary) -> Bool {
+  if not notary.is_well_formed(block) { return false }
+  @tally.add_certificate(block.certificate, notary)
+  @tree.add(block)
+}
+
+// The block `top` and those of its ancestors that come after a round, oldest first.
+fn Replica.history(self, top: BlockId, above: Round) -> List<Block> {
+  var found = List<Block>(), next = top
+  while next != genesis_id and next.round > above and @block(next) is some(block) {
+    found.push(block)
+    next = block.parent()
+  }
+
+  found.reverse()
+  found
+}
+
+fn Replica.fetch(edit self, missing: BlockId, edit out: List<Action>) {
+  if @asked_for.has(missing) { return }
+  @asked_for.add(missing)
+  out.push(:broadcast(:fetch(missing, @tree.root.round)))
+}
+
+// Locks, commits and prunes by the highest certificate, once its whole branch is here.
+fn Replica.follow_highest(edit self, notary: Notary, edit out: List<Action>) {
+  top = @tally.highest.block
+  if top == @followed { return }
+  match @tree.ancestry(top) {
+    :missing(id) => @fetch(id, edit out)
+    :abandoned => @followed = top  // It takes a third or more lying to certify such a block.
+    :rooted(branch) => {
+      @followed = top
+      if branch.last() is some(certified) { @voter.lock_parent_of(certified) }
+      @commit(branch, notary, edit out)
+    }
+  }
+}
+
+fn Replica.commit(edit self, branch: [Block], notary: Notary, edit out: List<Action>) {
+  count = @ledger.commit(branch, @tally.highest, notary) catch _ {
+    panic("the tree holds only verified blocks, and is rooted at the ledger's tip")
+  }
+
+  if count == 0 { return }
+  for block in branch[..count] {
+    @pool.execute(block)
+    out.push(:report(:committed(block)))
+  }
+
+  for block in @tree.prune(branch[..count]) { out.push(:report(:pruned(block))) }
+}
+
+fn Replica.advance_round(edit self, edit out: List<Action>) {
+  if not @pacemaker.advance(@tally.highest.block.round) { return }
+  entered = @round()
+  @proposals.retain((round, _) => round >= entered)
+  out.push(:report(:entered(entered)))
+  @set_timer(edit out)
+}
+
+// The timer is set again, so that a timeout or a fetch that gets lost is repeated.
+fn Replica.time_out(edit self, edit out: List<Action>) {
+  timeout = Timeout { round: @round(), highest: @tally.highest, last_vote: @voter.last_vote }
+  out.push(:broadcast(:timeout(timeout)))
+  @set_timer(edit out)
+}
+
+fn Replica.set_timer(edit self, edit out: List<Action>) {
+  @asked_for.clear()
+  out.push(:set_timer(@round()))
+}
+
+// Answers this round's proposal, once its ancestors are here. The vote goes to the next leader.
+fn Replica.vote(edit self, edit notary: Notary, edit out: List<Action>) {
+  round = @round()
+  block = @proposals.get(round) else return
+  match @tree.ancestry(block.parent()) {
+    :missing(id) => return @fetch(id, edit out)
+    :abandoned => out.push(:report(:ignored(block.id)))
+    :rooted(_) => {
+      parent = @block(block.parent()) else panic("a rooted block is in the tree or the ledger")
+      out.push(cast_vote(edit @voter, block, parent, edit notary))
+    }
+  }
+
+  _ = @proposals.swap_remove(round)
+}
+
+fn cast_vote(edit voter: Voter, block: Block, parent: Block, edit notary: Notary) -> Action {
+  voter.vote(block, parent, edit notary) catch refusal {
+    return :report(:refused(block.id, refusal))
+  }
+
+  :send(notary.committee.leader(block.round() + 1), :vote(block.id))
+}
+
+// A leader extends its highest certificate. It needs that whole branch, to know what's waiting.
+fn Replica.propose(edit self, edit notary: Notary, edit out: List<Action>) {
+  round = @round()
+  if notary.committee.leader(round) != @voter.id or @last_proposed == round { return }
+  :rooted(branch) = @tree.ancestry(@tally.highest.block) else return
+  @last_proposed = round
+  block = notary.make_block(round, @tally.highest, @pool.waiting(branch))
+  out.push(:broadcast(:proposal(block)))
+}

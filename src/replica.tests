@@ -1,0 +1,73 @@
+import ./block { genesis, genesis_certificate }
+import ./fixtures { certify, extend, four, grow, requests }
+
+// Replica 0, which leads rounds 1, 5 and 9, with the test playing the other three.
+data Bench { notary: Notary = Notary(four), replica: Replica = Replica(0, four) }
+
+fn Bench.new() -> Bench {
+  var bench = Bench {}
+  _ = bench.handle(:start)
+  bench
+}
+
+fn Bench.handle(edit self, event: Event) -> List<Action> { @replica.handle(event, edit @notary) }
+
+fn Bench.offer(edit self, block: Block) -> List<Action> {
+  @handle(:message(four.leader(block.round()), :proposal(block)))
+}
+
+test "only a round's leader gets a vote, which goes to the next leader, and only once" {
+  var bench = Bench()
+  branch = grow(edit bench.notary, [1, 2])
+  other_face = extend(edit bench.notary, branch[0], 2)
+  expect bench.handle(:message(3, :proposal(branch[0]))) == []
+  expect bench.offer(branch[0]) == [:send(1, :vote(branch[0].id))]
+  expect bench.offer(branch[1]).has(:send(2, :vote(branch[1].id)))
+  expect bench.offer(other_face) == [:report(:refused(other_face.id, :already_voted))]
+}
+
+test "a replica fetches missing ancestors, asks again, and then locks, commits and votes" {
+  var bench = Bench()
+  branch = grow(edit bench.notary, [1, 2, 3, 4])
+  asking: Action = :broadcast(:fetch(branch[2].id, 0))
+  expect bench.offer(branch[3]).has(asking)
+  expect bench.offer(branch[3]) == []
+  expect bench.handle(:timer(4)).has(asking)
+  expect bench.replica.voter.last_vote == genesis_id
+
+  expect bench.handle(:message(1, :blocks(branch[..3]))).has(:send(0, :vote(branch[3].id)))
+  expect bench.replica.voter.lock == branch[1].id and bench.replica.ledger.tip() == branch[0].id
+
+  // It can now answer others, from its ledger as well as its tree.
+  expect bench.handle(:message(2, :fetch(branch[3].id, -1))) == [:send(2, :blocks(branch))]
+  expect bench.handle(:message(2, :fetch(branch[3].id, 2))) == [:send(2, :blocks(branch[2..]))]
+}
+
+test "votes that are repeated in timeouts make a certificate" {
+  var bench = Bench()
+  block = extend(edit bench.notary, genesis, 1)
+  certificate = certify(edit bench.notary, block.id)
+  timeout = Timeout { round: 1, highest: genesis_certificate, last_vote: block.id }
+  for from in 1..4 { _ = bench.handle(:message(from, :timeout(timeout))) }
+  expect bench.replica.tally.highest == certificate and bench.replica.round() == 2
+  expect bench.handle(:timer(1)) == []
+}
+
+test "an abandoned branch is pruned, and its requests are proposed again" {
+  var bench = Bench()
+  for request in requests([2, 3, 6]) { _ = bench.handle(:request(request)) }
+  lost = grow(edit bench.notary, [2, 3])
+  for block in lost { _ = bench.offer(block) }
+  expect bench.replica.waiting() == requests([3, 6])
+
+  won = grow(edit bench.notary, [6, 7, 8])
+  for block in won { _ = bench.offer(block) }
+  expect bench.replica.waiting() == requests([2, 3])
+
+  certificate = certify(edit bench.notary, won[2].id)
+  var actions = List<Action>()
+  for from in 1..4 { actions += bench.handle(:message(from, :vote(won[2].id))) }
+  expect lost.all(block => actions.has(:report(:pruned(block))))
+  again = Block { id: BlockId { round: 9 }, certificate, requests: requests([2, 3]) }
+  expect actions.has(:broadcast(:proposal(again)))
+}
