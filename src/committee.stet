@@ -5,6 +5,7 @@ pub type Headcount = Size where it >= 1, "must be at least 1"
 pub data Committee { size: Headcount }
 
 pub fn Committee.has(self, replica: ReplicaId) -> Bool { 0 <= replica < @size }
+pub fn Committee.ids(self) -> List<ReplicaId> { List.filled_by(@size, id => id) }
 
 // The most liars that are still fewer than a third.
 pub fn Committee.tolerated(self) -> Size {

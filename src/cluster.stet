@@ -1,0 +1,60 @@
+// All the replicas together. Whoever drives a cluster may hand any event to any replica, in any
+// order, so this covers every network and every kind of liar.
+import ./block { Block, Certificate, ReplicaId, Request, Round, Vote }
+import ./committee { Committee }
+import ./message { Action, Event }
+import ./notary { Notary }
+import ./replica { Replica }
+
+// A liar has a replica too, to follow along with. What sets it apart is that it signs anything.
+pub type Cluster {
+  pub readonly notary: Notary,
+  pub readonly replicas: List<Replica>,
+  pub readonly is_liar: List<Bool>,
+}
+
+pub fn Cluster.new(committee: Committee, liars: [ReplicaId]) -> Cluster {
+  Cluster {
+    notary: Notary(committee),
+    replicas: List.filled_by(committee.size, id => Replica(id, committee)),
+    is_liar: List.filled_by(committee.size, id => liars.has(id)),
+  }
+}
+
+pub fn Cluster.handle(edit self, id: ReplicaId, event: Event) -> List<Action> {
+  @replicas[id].handle(event, edit @notary)
+}
+
+pub fn Cluster.forge_block(
+  edit self,
+  round: Round,
+  take certificate: Certificate,
+  take requests: List<Request>,
+) -> Block {
+  @notary.make_block(round, certificate, requests)
+}
+
+pub fn Cluster.sign_as_liar(edit self, vote: Vote) {
+  require 0 <= vote.voter < @is_liar.size and @is_liar[vote.voter]
+
+  @notary.sign(vote)
+}
+
+pub fn Cluster.liars(self) -> List<ReplicaId> { @notary.committee.ids().filter(id => @is_liar[id]) }
+
+pub fn Cluster.honest(self) -> List<ReplicaId> {
+  @notary.committee.ids().filter(id => not @is_liar[id])
+}
+
+// Two honest replicas whose committed chains conflict, if there are any.
+pub fn Cluster.conflict(self) -> (ReplicaId, ReplicaId)? {
+  honest = @honest()
+  furthest = try honest.max_by(id => @replicas[id].ledger.blocks.size)
+  longest = @replicas[furthest].ledger.blocks
+  other = try honest.first_where(id => {
+    chain = @replicas[id].ledger.blocks
+    chain != longest[..chain.size]
+  })
+
+  (min(furthest, other), max(furthest, other))
+}
