@@ -1,0 +1,105 @@
+// Runs a script: it carries the replicas' messages over a simulated network, rings their timers
+// and plays the clients.
+import random
+import ./block { ReplicaId, Request, Round }
+import ./cluster { Cluster }
+import ./message { Action, Event }
+import ./script { Percent, Script }
+import ./timeline { Delivery, Timeline }
+
+const min_delay_ms = 6
+const max_delay_ms = 10
+const max_late_delay_ms = 300
+const round_timeout = 100ms
+
+// Faults are scripted by round, so one that kept its round from ending would last forever. After
+// this long, every message gets through until the next round begins.
+const patience = 1s
+
+pub type Observation =
+  | acted(replica: ReplicaId, action: Action)
+  | stuck(Round)  // The round outlasted the network's patience.
+
+type Simulation {
+  script: Script,
+  cluster: Cluster,
+  rng: random.Rng,
+  timeline: Timeline = Timeline(),
+  round: Round = 0,  // The furthest that any replica has got.
+  round_began: Duration = 0s,
+  is_healed: Bool = false,
+  requests_sent: Int = 0,
+}
+
+// Returns the replicas as they are at the end. The same script always gives the same run.
+pub fn run(script: Script, observe: fn(Duration, Observation)) -> Cluster {
+  cluster = Cluster(script.committee, [])
+  var simulation = Simulation { script, cluster, rng: random.new(script.seed) }
+  simulation.send_requests()
+  simulation.tell_everyone(:start)
+  while simulation.timeline.next() is some(delivery) { simulation.deliver(delivery, observe) }
+  simulation.cluster
+}
+
+fn Simulation.deliver(edit self, delivery: Delivery, observe: fn(Duration, Observation)) {
+  // After the last round, timers stop and the messages that are left drain away.
+  if @round > @script.rounds and delivery.event is :timer(_) { return }
+
+  now = @timeline.now
+  if now - @round_began > patience * 2 { panic("a round ends once every message gets through") }
+  if now - @round_began > patience and not @is_healed {
+    @is_healed = true
+    observe(now, :stuck(@round))
+  }
+
+  for action in @cluster.handle(delivery.to, delivery.event.value) {
+    if action is :broadcast(:proposal(block)) and block.round() > @script.rounds { continue }
+    observe(now, :acted(delivery.to, action))
+    @perform(delivery.to, action)
+  }
+}
+
+fn Simulation.perform(edit self, actor: ReplicaId, action: Action) {
+  match action {
+    :send(to, message) => @carry(actor, to, Frozen.of(Event.message(actor, message)))
+    :broadcast(message) => {
+      event = Frozen.of(Event.message(actor, message))
+      for to in @script.committee.ids() { @carry(actor, to, event) }
+    }
+    :set_timer(round) => @timeline.schedule(round_timeout, actor, Frozen.of(Event.timer(round)))
+    :report(:entered(round)) => if round > @round { @begin(round) }
+    :report(_) => {}
+  }
+}
+
+fn Simulation.carry(edit self, from: ReplicaId, to: ReplicaId, event: Frozen<Event>) {
+  var slowest_ms = max_delay_ms
+  if from != to and not @is_healed {
+    // A cut in the last round stays while the run drains, so that the drawing shows its effect.
+    is_cut = @script.separates(from, to, min(@round, @script.rounds))
+    if is_cut or @happens(@script.loss) { return }
+    if @happens(@script.late) { slowest_ms = max_late_delay_ms }
+  }
+
+  @timeline.schedule(Duration.from_ms(@rng.between(min_delay_ms, slowest_ms)), to, event)
+}
+
+fn Simulation.happens(edit self, chance: Percent) -> Bool { @rng.below(100) < chance }
+
+fn Simulation.begin(edit self, round: Round) {
+  (@round, @round_began, @is_healed) = (round, @timeline.now, false)
+  if round < @script.rounds { @send_requests() }
+}
+
+// Clients send each request to every replica, in time for the next round.
+fn Simulation.send_requests(edit self) {
+  for _ in 0..@script.requests_per_round {
+    @requests_sent += 1
+    @tell_everyone(:request(Request { number: @requests_sent }))
+  }
+}
+
+fn Simulation.tell_everyone(edit self, take event: Event) {
+  frozen = Frozen.of(event)
+  for to in @script.committee.ids() { @timeline.schedule(0s, to, frozen) }
+}
