@@ -12,10 +12,19 @@ pub fn Span.has(self, round: Round) -> Bool { @first <= round <= @last }
 // For some rounds, a group of replicas can reach each other but nobody else.
 pub data Cut { group: List<ReplicaId>, rounds: Span }
 
+// What a leader does with its round. Silence isn't a lie, since a network can cause it too.
+pub table Conduct | label: Str  | is_lie: Bool {
+  honest          | "honest"    | false
+  silent          | "silent"    | false
+  two_faced       | "two-faced" | true
+  stale           | "stale"     | true
+}
+
 pub data Script {
   committee: Committee,
   rounds: RoundCount,
   requests_per_round: Size = 1,
+  misconduct: Map<Round, Conduct> = Map(),
   cuts: List<Cut> = [],
   loss: Percent = 0,
   late: Percent = 0,
@@ -24,4 +33,16 @@ pub data Script {
 
 pub fn Script.separates(self, a: ReplicaId, b: ReplicaId, round: Round) -> Bool {
   @cuts.any(cut => cut.rounds.has(round) and cut.group.has(a) != cut.group.has(b))
+}
+
+pub fn Script.conduct(self, round: Round) -> Conduct { @misconduct.get(round) else :honest }
+
+// One lie makes a replica a liar for the whole run.
+pub fn Script.liars(self) -> List<ReplicaId> {
+  var liars = Set<ReplicaId>()
+  for round, conduct in @misconduct {
+    if conduct.is_lie { liars.add(@committee.leader(round)) }
+  }
+
+  liars.keys()
 }

@@ -1,6 +1,7 @@
 // Runs a script: it carries the replicas' messages over a simulated network, rings their timers
 // and plays the clients.
 import random
+import ./adversary { Adversary, Deed }
 import ./block { ReplicaId, Request, Round }
 import ./cluster { Cluster }
 import ./message { Action, Event }
@@ -24,6 +25,7 @@ type Simulation {
   script: Script,
   cluster: Cluster,
   rng: random.Rng,
+  adversary: Adversary = Adversary(),
   timeline: Timeline = Timeline(),
   round: Round = 0,  // The furthest that any replica has got.
   round_began: Duration = 0s,
@@ -33,7 +35,7 @@ type Simulation {
 
 // Returns the replicas as they are at the end. The same script always gives the same run.
 pub fn run(script: Script, observe: fn(Duration, Observation)) -> Cluster {
-  cluster = Cluster(script.committee, [])
+  cluster = Cluster(script.committee, script.liars())
   var simulation = Simulation { script, cluster, rng: random.new(script.seed) }
   simulation.send_requests()
   simulation.tell_everyone(:start)
@@ -52,11 +54,27 @@ fn Simulation.deliver(edit self, delivery: Delivery, observe: fn(Duration, Obser
     observe(now, :stuck(@round))
   }
 
-  for action in @cluster.handle(delivery.to, delivery.event.value) {
-    if action is :broadcast(:proposal(block)) and block.round() > @script.rounds { continue }
-    observe(now, :acted(delivery.to, action))
-    @perform(delivery.to, action)
+  actor = delivery.to
+  for action in @cluster.handle(actor, delivery.event.value) {
+    if @is_withheld(actor, action) { continue }
+    for deed in @adversary.rewrite(Deed { actor, action }, @script, edit @cluster) {
+      observe(now, :acted(deed.actor, deed.action))
+      @perform(deed.actor, deed.action)
+    }
   }
+}
+
+fn Simulation.is_withheld(self, actor: ReplicaId, action: Action) -> Bool {
+  match action {
+    :broadcast(:proposal(block)) => block.round() > @script.rounds
+    :broadcast(_) | :send(_, _) => @is_silent(actor) and not @is_healed
+    :set_timer(_) | :report(_) => false
+  }
+}
+
+fn Simulation.is_silent(self, replica: ReplicaId) -> Bool {
+  round = @cluster.replicas[replica].round()
+  @script.conduct(round) == :silent and @script.committee.leader(round) == replica
 }
 
 fn Simulation.perform(edit self, actor: ReplicaId, action: Action) {

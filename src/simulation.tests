@@ -1,6 +1,7 @@
+import ./block { BlockId }
 import ./committee { Committee }
 import ./fixtures { four, requests }
-import ./script { Cut, Span }
+import ./script { Conduct, Cut, Span }
 
 data Outcome { cluster: Cluster, seen: List<Observation> }
 
@@ -54,4 +55,127 @@ test "the seed decides the run" {
   script = Script { committee: four, rounds: 8, loss: 20, late: 20 }
   expect play(script).seen == play(script).seen
   expect play(script).seen != play(Script { ..script, seed: 2 }).seen
+}
+
+fn with_leaders(size: Int, rounds: Int, misconduct: [(Round, Conduct)]) -> Script {
+  Script { committee: Committee { size }, rounds, misconduct: Map.of_pairs(misconduct) }
+}
+
+test "a silent leader costs only its own round" {
+  outcome = play(with_leaders(4, 12, [(4, :silent), (8, :silent)]))
+  expect outcome.chain(1) == "b1 b2 b3 b5 b6 b7 b9"
+}
+
+test "nothing commits while every third leader is silent" {
+  outcome = play(with_leaders(4, 11, [(3, :silent), (6, :silent), (9, :silent)]))
+  expect outcome.chain(each(0..4)) == ""
+}
+
+test "one face wins, and the other's request is committed later" {
+  outcome = play(with_leaders(4, 8, [(4, :two_faced)]))
+  expect outcome.chain(1) == "b1 b2 b3 b4' b5"
+
+  // The next leader saw the losing face, and r6 arrives while it fetches the other.
+  expect outcome.cluster.replicas[1].ledger.blocks[5].requests == requests([4, 5, 6])
+  expect outcome.seen.any(seen => seen is :acted(0, :report(:pruned(lost))) and "{lost.id}" == "b4")
+}
+
+test "neither face wins an even split" {
+  expect play(with_leaders(7, 6, [(2, :two_faced)])).chain(0) == "b1 b3"
+}
+
+test "locks stop a stale leader" {
+  outcome = play(with_leaders(4, 8, [(4, :stale)]))
+  expect outcome.seen.has(
+    :acted(each(0..3), :report(:refused(BlockId { round: 4, face: 1 }, :locked)))
+  )
+  expect outcome.chain(1) == "b1 b2 b3 b5"
+}
+
+test "too many two-faced leaders can split the honest replicas" {
+  script = with_leaders(6, 4, [1, 2, 3, 4].map(round => (round, Conduct.two_faced)))
+  expect play(Script { ..script, seed: each(1..=10) }).cluster.conflict() == (4, 5)
+}
+
+type Seats = Int where 1 <= it <= 10
+const stormy_rounds = 12
+
+// A script in which anything may go wrong, except that fewer than a third lie.
+data Storm {
+  size: Seats,
+  leaders: [Conduct; stormy_rounds],
+  sides: [u16?; stormy_rounds],
+  seed: Int,
+}
+
+fn Storm.script(self, rounds: Int) -> Script {
+  var script = Script { ..with_leaders(@size, rounds, []), seed: @seed }
+  for round in 1..=stormy_rounds {
+    script.misconduct[round] = @leaders[round - 1]
+    if 3 * script.liars().size >= @size { script.misconduct[round] = :honest }
+    if @sides[round - 1] is some(bits) {
+      script.cuts.push(
+        cut(script.committee.ids().filter(id => (bits >> id) & 1 == 1), round, round)
+      )
+    }
+  }
+
+  script
+}
+
+// Checks the rules on what was sent and committed, without the replicas' own bookkeeping.
+fn Outcome.check_rules(self, script: Script) {
+  for id in @cluster.honest() {
+    replica = @cluster.replicas[id]
+    for other in @cluster.honest() {
+      for height, block in @cluster.replicas[other].ledger.blocks {
+        if replica.ledger.blocks.get(height) is some(own) { expect own == block }
+      }
+    }
+
+    var last_voted = 0
+    for seen in @seen {
+      if seen is :acted(actor, :send(_, :vote(block))) and actor == id {
+        expect block.round > last_voted
+        last_voted = block.round
+      }
+    }
+
+    committed = replica.ledger.blocks.flat_map(block => block.requests)
+    expect committed == @executed(id)
+    known = (committed + replica.pool.pending.keys()).map(request => request.number)
+    expect known.sorted() == List.filled_by(script.rounds, i => i + 1)
+  }
+}
+
+test "the rules hold in any storm, on any network" (storm: Storm, loss: Percent, late: Percent) {
+  script = Script { ..storm.script(16), loss, late }
+  play(script).check_rules(script)
+}
+
+test "soon after a storm, everyone has committed all of its requests" (storm: Storm) {
+  script = storm.script(stormy_rounds + 6)
+  outcome = play(script)
+  outcome.check_rules(script)
+  for id in outcome.cluster.honest() { expect outcome.executed(id).size >= stormy_rounds }
+}
+
+test "requests keep committing while fewer than a third are faulty" (
+  size: Seats,
+  faulty: [u8; 3],
+  habits: [Conduct; 3],
+  seed: Int,
+) {
+  var script = Script { ..with_leaders(size, 30, []), seed }
+  culprits = faulty[..(size - 1) / 3].map(pick => Int(pick) % size)
+  for round in 1..=30 {
+    if culprits.has((round - 1) % size) { script.misconduct[round] = habits[round % 3] }
+  }
+
+  outcome = play(script)
+  outcome.check_rules(script)
+  expect not outcome.seen.any(seen => seen is :stuck(_))
+
+  // Each turn of the leaders has three honest ones in a row, and the last three rounds are open.
+  for id in outcome.cluster.honest() { expect outcome.executed(id).size >= 30 - 3 - (size - 1) }
 }

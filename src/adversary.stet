@@ -1,0 +1,98 @@
+// The scripted liars, who all work together. Each runs the honest rules, and the adversary
+// rewrites what it proposes. The adversary hears every vote, but can only sign for the liars.
+import ./block { Block, BlockId, Certificate, ReplicaId, Vote }
+import ./cluster { Cluster }
+import ./message { Action }
+import ./script { Script }
+
+// A two-faced leader's blocks. The smaller half of the honest replicas sees the front one.
+data Faces { front: BlockId, back: BlockId }
+
+pub type Adversary { last_faces: Faces? = none }
+
+pub fn Adversary.new() -> Adversary { Adversary {} }
+
+// One replica's action.
+pub data Deed { actor: ReplicaId, action: Action }
+
+// What's really done in place of what the honest rules asked for.
+pub fn Adversary.rewrite(
+  edit self,
+  take deed: Deed,
+  script: Script,
+  edit cluster: Cluster,
+) -> List<Deed> {
+  match deed.action {
+    :broadcast(:proposal(block)) => match script.conduct(block.round()) {
+      :honest => [deed]
+      :silent => []
+      :two_faced => @show_two_faces(deed.actor, block, edit cluster)
+      :stale => propose_stale(deed.actor, block, edit cluster)
+    }
+
+    // The liars voted for this when it was made.
+    :send(_, :vote(block))
+      if cluster.is_liar[deed.actor] and script.conduct(block.round).is_lie => []
+    else => [deed]
+  }
+}
+
+// Sends the real block to half of the honest replicas, and an empty one to the rest. If the
+// leader before got both of its faces certified, this one extends both.
+fn Adversary.show_two_faces(
+  edit self,
+  leader: ReplicaId,
+  real: Block,
+  edit cluster: Cluster,
+) -> List<Deed> {
+  var certificate = real.certificate, is_real_in_front = true
+  if @last_faces is some(faces) and faces.front.round == real.parent().round {
+    rival = if real.parent() == faces.front { faces.back } else { faces.front }
+    if overheard_certificate(rival, cluster) is some(overheard) {
+      (certificate, is_real_in_front) = (overheard, rival == faces.back)
+    }
+  }
+
+  empty = cluster.forge_block(real.round(), certificate, [])
+  (front, back) = if is_real_in_front { (real, empty) } else { (empty, real) }
+  @last_faces = Faces { front: front.id, back: back.id }
+
+  honest = cluster.honest()
+  half = honest.size / 2
+  show(leader, front, honest[..half])
+    + show(leader, back, honest[half..] + cluster.liars())
+    + endorse(front.id, edit cluster)
+    + endorse(back.id, edit cluster)
+}
+
+// Proposes an empty block that would throw away the last two certified ones.
+fn propose_stale(leader: ReplicaId, real: Block, edit cluster: Cluster) -> List<Deed> {
+  var certificate = real.certificate
+  for _ in 0..2 {
+    skipped = cluster.replicas[leader].block(certificate.block)
+      else panic("a leader holds its whole branch")
+    certificate = skipped.certificate
+  }
+
+  stale = cluster.forge_block(real.round(), certificate, [])
+  show(leader, stale, cluster.notary.committee.ids()) + endorse(stale.id, edit cluster)
+}
+
+fn show(leader: ReplicaId, block: Block, audience: [ReplicaId]) -> List<Deed> {
+  audience.map(to => Deed { actor: leader, action: :send(to, :proposal(block)) })
+}
+
+// Has every liar vote for a block, whatever else it has voted for.
+fn endorse(block: BlockId, edit cluster: Cluster) -> List<Deed> {
+  collector = cluster.notary.committee.leader(block.round + 1)
+  liars = cluster.liars()
+  for voter in liars { cluster.sign_as_liar(Vote { voter, block }) }
+  liars.map(actor => Deed { actor, action: :send(collector, :vote(block)) })
+}
+
+fn overheard_certificate(block: BlockId, cluster: Cluster) -> Certificate? {
+  notary = cluster.notary
+  signers = notary.committee.ids().map(voter => notary.is_signed(voter, block))
+  certificate = Certificate { block, signers }
+  if notary.verifies(certificate) { certificate } else { none }
+}
