@@ -4,7 +4,7 @@ import random
 import ./adversary { Adversary, Deed }
 import ./block { ReplicaId, Request, Round }
 import ./cluster { Cluster }
-import ./message { Action, Event }
+import ./message { Action, Event, Message }
 import ./script { Percent, Script }
 import ./timeline { Delivery, Timeline }
 
@@ -30,6 +30,7 @@ type Simulation {
   round: Round = 0,  // The furthest that any replica has got.
   round_began: Duration = 0s,
   is_healed: Bool = false,
+  rounds_supplied: Round = 0,
   requests_sent: Int = 0,
 }
 
@@ -37,7 +38,7 @@ type Simulation {
 pub fn run(script: Script, observe: fn(Duration, Observation)) -> Cluster {
   cluster = Cluster(script.committee, script.liars())
   var simulation = Simulation { script, cluster, rng: random.new(script.seed) }
-  simulation.send_requests()
+  simulation.send_requests_after(0)
   simulation.tell_everyone(:start)
   while simulation.timeline.next() is some(delivery) { simulation.deliver(delivery, observe) }
   simulation.cluster
@@ -79,15 +80,19 @@ fn Simulation.is_silent(self, replica: ReplicaId) -> Bool {
 
 fn Simulation.perform(edit self, actor: ReplicaId, action: Action) {
   match action {
-    :send(to, message) => @carry(actor, to, Frozen.of(Event.message(actor, message)))
-    :broadcast(message) => {
-      event = Frozen.of(Event.message(actor, message))
-      for to in @script.committee.ids() { @carry(actor, to, event) }
-    }
+    :send(to, message) => @send(actor, [to], message)
+    :broadcast(message) => @send(actor, @script.committee.ids(), message)
     :set_timer(round) => @timeline.schedule(round_timeout, actor, Frozen.of(Event.timer(round)))
     :report(:entered(round)) => if round > @round { @begin(round) }
     :report(_) => {}
   }
+}
+
+fn Simulation.send(edit self, from: ReplicaId, recipients: [ReplicaId], message: Message) {
+  event = Frozen.of(Event.message(from, message))
+  for to in recipients { @carry(from, to, event) }
+  if message is :proposal(block) { @send_requests_after(block.round()) }
+  if message is :timeout(timeout) { @send_requests_after(timeout.round) }
 }
 
 fn Simulation.carry(edit self, from: ReplicaId, to: ReplicaId, event: Frozen<Event>) {
@@ -106,11 +111,12 @@ fn Simulation.happens(edit self, chance: Percent) -> Bool { @rng.below(100) < ch
 
 fn Simulation.begin(edit self, round: Round) {
   (@round, @round_began, @is_healed) = (round, @timeline.now, false)
-  if round < @script.rounds { @send_requests() }
 }
 
-// Clients send each request to every replica, in time for the next round.
-fn Simulation.send_requests(edit self) {
+// Once a round has a proposal or a timeout, clients send every replica the next round's requests.
+fn Simulation.send_requests_after(edit self, round: Round) {
+  if round < @rounds_supplied or round >= @script.rounds { return }
+  @rounds_supplied += 1
   for _ in 0..@script.requests_per_round {
     @requests_sent += 1
     @tell_everyone(:request(Request { number: @requests_sent }))

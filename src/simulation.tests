@@ -74,9 +74,7 @@ test "nothing commits while every third leader is silent" {
 test "one face wins, and the other's request is committed later" {
   outcome = play(with_leaders(4, 8, [(4, :two_faced)]))
   expect outcome.chain(1) == "b1 b2 b3 b4' b5"
-
-  // The next leader saw the losing face, and r6 arrives while it fetches the other.
-  expect outcome.cluster.replicas[1].ledger.blocks[5].requests == requests([4, 5, 6])
+  expect outcome.cluster.replicas[1].ledger.blocks[5].requests == requests([4, 5])
   expect outcome.seen.any(seen => seen is :acted(0, :report(:pruned(lost))) and "{lost.id}" == "b4")
 }
 
