@@ -54,7 +54,8 @@ fn Adversary.show_two_faces(
   }
 
   empty = cluster.forge_block(real.round(), certificate, [])
-  (front, back) = if is_real_in_front { (real, empty) } else { (empty, real) }
+  front = if is_real_in_front { real } else { empty }
+  back = if is_real_in_front { empty } else { real }
   @last_faces = Faces { front: front.id, back: back.id }
 
   honest = cluster.honest()

@@ -1,0 +1,25 @@
+// What an observer remembers of a run, including the blocks that every replica has pruned.
+import ./block { Block, BlockId, ReplicaId, Round }
+import ./simulation { Observation }
+
+pub data Chronicle {
+  proposals: Map<BlockId, Block> = Map(),
+  refusers: Map<BlockId, List<ReplicaId>> = Map(),
+  fetched: Map<ReplicaId, Int> = Map(),
+  pruned: Map<ReplicaId, Int> = Map(),
+  stuck_rounds: Set<Round> = Set(),
+}
+
+pub fn Chronicle.record(edit self, observation: Observation) {
+  match observation {
+    :stuck(round) => @stuck_rounds.add(round)
+    :acted(actor, action) => match action {
+      :broadcast(:proposal(block)) | :send(_, :proposal(block)) => @proposals[block.id] = block
+      :report(:refused(id, _)) | :report(:ignored(id)) =>
+        @refusers.get_or_insert(id, []).push(actor)
+      :report(:fetched(_)) => @fetched.increment(actor)
+      :report(:pruned(_)) => @pruned.increment(actor)
+      else => {}
+    }
+  }
+}
