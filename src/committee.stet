@@ -1,20 +1,20 @@
 // Who the replicas are, who leads each round, and how many make a quorum.
 import ./block { ReplicaId, Round }
 
-pub type Headcount = Size where it >= 1, "must be at least 1"
+pub type Headcount = Int where it >= 1
 pub data Committee { size: Headcount }
 
 pub fn Committee.has(self, replica: ReplicaId) -> Bool { 0 <= replica < @size }
 pub fn Committee.ids(self) -> List<ReplicaId> { List.filled_by(@size, id => id) }
 
 // The most liars that are still fewer than a third.
-pub fn Committee.tolerated(self) -> Size {
+pub fn Committee.tolerated(self) -> Int {
   claim 3 * result < @size <= 3 * (result + 1)
 
   (@size - 1) / 3
 }
 
-pub fn Committee.quorum(self) -> Size {
+pub fn Committee.quorum(self) -> Int {
   // Any two quorums share more replicas than may lie, and the honest ones alone make a quorum.
   claim 2 * result - @size > @tolerated()
   claim result + @tolerated() <= @size

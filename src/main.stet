@@ -1,14 +1,20 @@
 // Runs chained HotStuff on a simulated network, and draws the tree of blocks.
-import io
+import cli
+import system
 import ./chronicle { Chronicle }
-import ./committee { Committee }
+import ./options { Options }
 import ./picture
-import ./script { Script }
 import ./simulation
 
-fn main() {
-  script = Script { committee: Committee { size: 4 }, rounds: 12 }
+// Exits with 1 if honest replicas' commits conflict, and with 2 for a mistake in the options.
+fn main() -> u8 {
+  options = cli.read<Options>("hotstuff") catch e { return cli.report(e) }
+  script = options.script() catch mismatch {
+    return cli.report(cli.invalid("hotstuff", system.unquoted_line(mismatch.message())))
+  }
+
   var chronicle = Chronicle {}
   cluster = simulation.run(script, (_, observation) => chronicle.record(observation))
-  io.write_stdout(picture.draw(script, cluster, chronicle))
+  Console.print(picture.draw(script, cluster, chronicle))
+  if cluster.conflict() is none { 0 } else { 1 }
 }

@@ -9,6 +9,16 @@ pub fn replica(id: ReplicaId) -> Text {
   if id < 26 { "{letter}" } else { "{replica(id / 26 - 1)}{letter}" }
 }
 
+pub fn read_replica(name: Str) -> ReplicaId? {
+  var count = 0
+  for letter in name.bytes {
+    if letter is not 'A'..='Z' { return none }
+    count = try (try count.checked_mul(26)).checked_add(Int(letter - 'A') + 1)
+  }
+
+  if count == 0 { none } else { count - 1 }
+}
+
 pub fn replicas(ids: [ReplicaId]) -> Text { abridged(ids.sorted(), id => replica(id)) }
 
 pub fn requests(list: [Request]) -> Text {

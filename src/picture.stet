@@ -34,7 +34,7 @@ pub fn draw(script: Script, cluster: Cluster, chronicle: Chronicle) -> Text {
 
   picture = Picture { script, cluster, chronicle, blocks, fates, carriers }
   legend = Fate.all.map(fate => "{fate.mark} {fate.name}").join("   ")
-  "{picture.tree()}\n{legend}\n\n{picture.replicas()}\n{verdict(cluster)}\n"
+  "{picture.tree()}\n{legend}\n\n{picture.replicas()}\n{verdict(cluster)}"
 }
 
 // A block counts as committed if any honest replica has committed it, and as certified if a quorum

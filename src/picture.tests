@@ -32,7 +32,7 @@ test "the picture shows a fork, its locks and commits, and where its requests we
     1 of 4 lied, which is fewer than a third. A quorum is 3.
     The honest replicas' committed chains agree.
     """
-  expect drawing(4, 6, [(2, :two_faced), (5, :silent)]) == expected + "\n"
+  expect drawing(4, 6, [(2, :two_faced), (5, :silent)]) == expected
 }
 
 test "the picture says who refused a block" {
@@ -42,5 +42,5 @@ test "the picture says who refused a block" {
 test "the picture reports a conflict" {
   drawn = drawing(6, 4, [1, 2, 3, 4].map(round => (round, Conduct.two_faced)))
   expect drawn.contains("4 of 6 lied, which is a third or more.")
-  expect drawn.ends_with("CONFLICT: E and F have committed different chains.\n")
+  expect drawn.ends_with("CONFLICT: E and F have committed different chains.")
 }

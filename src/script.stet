@@ -1,16 +1,44 @@
 // What a run should do: how long it lasts, and what goes wrong in which rounds.
 import ./block { ReplicaId, Round }
 import ./committee { Committee }
+import ./names
 
 pub type Percent = Int where 0 <= it <= 100
-pub type RoundCount = Size where it >= 1, "must be at least 1"
+pub type RoundCount = Int where it >= 1
 
 pub data Span { first: Round, last: Round } where 1 <= first <= last
 
 pub fn Span.has(self, round: Round) -> Bool { @first <= round <= @last }
 
+pub Span is Shown {
+  fn text(self) -> Text { "{@first}-{@last}" }
+}
+
+// Reads "3" or "3-5".
+pub fn Span.read(text: Str) -> Span? {
+  (start, end) = text.cut('-')
+  first = try start.to_int()
+  last = try (end else start).to_int()
+  if 1 <= first <= last { Span { first, last } } else { none }
+}
+
 // For some rounds, a group of replicas can reach each other but nobody else.
 pub data Cut { group: List<ReplicaId>, rounds: Span }
+
+pub Cut is Shown {
+  fn text(self) -> Text { "{@group.map(id => names.replica(id)).join(",")}:{@rounds}" }
+}
+
+pub Cut is FromText {
+  misfit = "must be replicas and rounds, such as A,B:3-5"
+
+  fn read(text: Str) -> Cut? {
+    (who, rounds) = text.cut(':')
+    var group = List<ReplicaId>()
+    for name in who.split(',') { group.push(try names.read_replica(name)) }
+    Cut { group, rounds: try Span.read(try rounds) }
+  }
+}
 
 // What a leader does with its round. Silence isn't a lie, since a network can cause it too.
 pub table Conduct | label: Str  | is_lie: Bool {

@@ -1,0 +1,123 @@
+// The command line, and the script that it describes.
+import cli
+import ./block { ReplicaId, Round }
+import ./committee { Committee, Headcount }
+import ./names
+import ./script { Conduct, Cut, Percent, RoundCount, Script, Span }
+
+// Runs chained HotStuff on a simulated network, and draws the tree with its locks and commits.
+// Replicas A, B, C and so on lead in turn. WHEN is a round (4), a range of rounds (4-6), or a
+// replica (D), for every round that it leads.
+pub data Options {
+  replicas: Headcount = 4,  // how many replicas there are
+  rounds: RoundCount = 12,  // how many rounds to run
+  requests: Size = 1,       // how many requests the clients send for each round
+  silent: List<Turns>,      // the leader sends nothing
+  two_faced: List<Turns>,   // the leader sends different blocks to two halves of the others
+  stale: List<Turns>,       // the leader extends an old certificate, to test the locks
+  cut: List<Cut>,           // cut some replicas off from the rest for some rounds, as in A,B:3-5
+  loss: Percent = 0,        // how many messages in 100 are lost
+  late: Percent = 0,        // how many messages in 100 may take up to three timeouts
+  seed: Int = 1,            // decides the network's delays and losses
+}
+
+pub Options is cli.Cli {
+  replicas as "-n --replicas N",
+  rounds as "-r --rounds N",
+  silent as "--silent WHEN",
+  two_faced as "--two-faced WHEN",
+  stale as "--stale WHEN",
+  cut as "--cut WHO:ROUNDS"
+}
+
+pub type Turns = rounds(Span) | led_by(ReplicaId)
+
+pub Turns is Shown {
+  fn text(self) -> Text {
+    match self {
+      :rounds(span) => "{span}"
+      :led_by(id) => names.replica(id)
+    }
+  }
+}
+
+pub Turns is FromText {
+  misfit = "must be a round, a range or a replica, such as 4, 4-6 or D"
+
+  fn read(text: Str) -> Turns? {
+    if names.read_replica(text) is some(id) { :led_by(id) } else { :rounds(try Span.read(text)) }
+  }
+}
+
+// The ways that options can disagree with each other.
+pub type Mismatch =
+  | no_such_replica(ReplicaId)
+  | no_such_round(Round)
+  | clash(Round, Conduct, Conduct)
+
+pub fn Mismatch.message(self) -> Text {
+  match self {
+    :no_such_replica(id) => "there's no replica {names.replica(id)}, unless you raise --replicas"
+    :no_such_round(round) => "there's no round {round}, unless you raise --rounds"
+    :clash(round, a, b) => "round {round}'s leader can't be both {a.label} and {b.label}"
+  }
+}
+
+pub fn Options.script(self) -> Script {
+  for cut in @cut {
+    @check_span(cut.rounds)
+    for id in cut.group { @check_replica(id) }
+  }
+
+  var misconduct = Map<Round, Conduct>()
+  @assign(@silent, :silent, edit misconduct)
+  @assign(@two_faced, :two_faced, edit misconduct)
+  @assign(@stale, :stale, edit misconduct)
+  Script {
+    committee: Committee { size: @replicas },
+    rounds: @rounds,
+    requests_per_round: @requests,
+    misconduct,
+    cuts: @cut,
+    loss: @loss,
+    late: @late,
+    seed: @seed,
+  }
+}
+
+fn Options.assign(self, list: [Turns], conduct: Conduct, edit misconduct: Map<Round, Conduct>) {
+  for turns in list {
+    for round in @rounds_of(turns) {
+      if misconduct.put(round, conduct) is some(other) and other != conduct {
+        fail Mismatch.clash(round, other, conduct)
+      }
+    }
+  }
+}
+
+fn Options.rounds_of(self, turns: Turns) -> List<Round> {
+  var rounds = List<Round>()
+  match turns {
+    :rounds(span) => {
+      @check_span(span)
+      for round in span.first..=span.last { rounds.push(round) }
+    }
+    :led_by(id) => {
+      @check_replica(id)
+      committee = Committee { size: @replicas }
+      for round in 1..=@rounds {
+        if committee.leader(round) == id { rounds.push(round) }
+      }
+    }
+  }
+
+  rounds
+}
+
+fn Options.check_span(self, span: Span) {
+  if span.last > @rounds { fail Mismatch.no_such_round(span.last) }
+}
+
+fn Options.check_replica(self, id: ReplicaId) {
+  if id >= @replicas { fail Mismatch.no_such_replica(id) }
+}
