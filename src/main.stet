@@ -2,6 +2,7 @@
 import cli
 import system
 import ./chronicle { Chronicle }
+import ./narration
 import ./options { Options }
 import ./picture
 import ./simulation
@@ -14,7 +15,11 @@ fn main() -> u8 {
   }
 
   var chronicle = Chronicle {}
-  cluster = simulation.run(script, (_, observation) => chronicle.record(observation))
+  cluster = simulation.run(script, (at, observation) => {
+    chronicle.record(observation)
+    if options.trace and narration.line(at, observation) is some(line) { Console.print(line) }
+  })
+
   Console.print(picture.draw(script, cluster, chronicle))
   if cluster.conflict() is none { 0 } else { 1 }
 }

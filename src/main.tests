@@ -11,6 +11,25 @@ test "agreement exits with 0, and a conflict with 1" with scenarios {
   })
 }
 
+test "the trace tells how a replica that saw the losing face recovers" with scenarios {
+  steps: List<Text> = [
+    "D → A: propose b4 [r4] on b3",
+    "A → A: vote for b4",
+    "A → all: fetch b4'",
+    "A stores b4'",
+    "A → all: propose b5 [r4 r5] on b4'",
+    "A locks b4'",
+    "A commits b4' []",
+    "A prunes b4 [r4]",
+  ]
+
+  with_tool(() => {
+    ran = run_command("--two-faced 4 --trace")
+    sentences = ran.stdout.lines().filter_map(line => line.cut_text(" ms  ").1)
+    expect sentences.filter(sentence => steps.has(sentence)).join("\n") == steps.join("\n")
+  })
+}
+
 table Mistake    | arguments: Str             | complaint: Str {
   no_replicas    | "-n 0"                     | "at least 1"
   no_rounds      | "-r 0"                     | "at least 1"

@@ -19,6 +19,7 @@ pub data Options {
   loss: Percent = 0,        // how many messages in 100 are lost
   late: Percent = 0,        // how many messages in 100 may take up to three timeouts
   seed: Int = 1,            // decides the network's delays and losses
+  trace: Bool,              // first print every message, lock and commit
 }
 
 pub Options is cli.Cli {
