@@ -6,12 +6,17 @@
 import ./block { Block, BlockId, Certificate, ReplicaId, Request, Round, Vote, genesis, genesis_id }
 import ./committee { Committee }
 
-pub type Notary { pub readonly committee: Committee, blocks: Map<BlockId, Block>, votes: Set<Vote> }
+pub type Notary {
+  pub readonly committee: Committee,
+  blocks: Map<BlockId, Block>,
+  votes: List<Set<BlockId>>,  // What each replica has signed.
+}
+  claim @votes.size == @committee.size
 
 pub fn Notary.new(committee: Committee) -> Notary {
   var blocks = Map<BlockId, Block>()
   blocks[genesis_id] = genesis
-  Notary { committee, blocks, votes: Set() }
+  Notary { committee, blocks, votes: List.filled(committee.size, Set<BlockId>()) }
 }
 
 // Makes a block, with an id that no other block has.
@@ -21,14 +26,39 @@ pub fn Notary.make_block(
   take certificate: Certificate,
   take requests: List<Request>,
 ) -> Block {
+  claim @grew_from(old self)
+  claim every voter in 0..@committee.size { @has_same_votes(voter, old self) }
+
   var id = BlockId { round }
   while @blocks.has(id) { id.face += 1 }
   made = Block { id, certificate, requests }
+  spec earlier = self
   @blocks[id] = made
+  prove every block: BlockId {
+    @votes_for(block, @committee.size) >= earlier.votes_for(block, @committee.size)
+  } by {
+    more_votes(earlier, self, block, @committee.size)
+  }
+
   made
 }
 
-pub fn Notary.sign(edit self, vote: Vote) { @votes.add(vote) }
+pub fn Notary.sign(edit self, vote: Vote) {
+  require @committee.has(vote.voter)
+  claim @grew_from(old self) and @has_same_votes_except(vote.voter, old self)
+  claim every block: BlockId {
+    @has_voted(vote.voter, block)
+      == (block == vote.block or (old self).has_voted(vote.voter, block))
+  }
+
+  spec earlier = self
+  @votes[vote.voter].add(vote.block)
+  prove every block: BlockId {
+    @votes_for(block, @committee.size) >= earlier.votes_for(block, @committee.size)
+  } by {
+    more_votes(earlier, self, block, @committee.size)
+  }
+}
 
 // Whether the block's contents match its id.
 pub fn Notary.is_genuine(self, block: Block) -> Bool {
@@ -36,15 +66,21 @@ pub fn Notary.is_genuine(self, block: Block) -> Bool {
 }
 
 pub fn Notary.is_signed(self, voter: ReplicaId, block: BlockId) -> Bool {
-  @votes.has(Vote { voter, block })
+  claim result == @has_voted(voter, block)
+
+  @votes.get(voter) is some(signed) and signed.has(block)
 }
 
 // Whether a quorum of the certificate's signers really voted for its block.
 pub fn Notary.verifies(self, certificate: Certificate) -> Bool {
+  claim if result { @is_certified(certificate.block) }
+
   if certificate.block == genesis_id { return true }
   if certificate.signers.size != @committee.size { return false }
   var signatures = 0
   for voter, is_named in certificate.signers {
+    invariant signatures <= @votes_for(certificate.block, voter)
+
     if is_named and @is_signed(voter, certificate.block) { signatures += 1 }
   }
 
@@ -54,4 +90,62 @@ pub fn Notary.verifies(self, certificate: Certificate) -> Bool {
 // Whether the block is genuine, and has a true certificate for a block of an earlier round.
 pub fn Notary.is_well_formed(self, block: Block) -> Bool {
   @is_genuine(block) and block.parent().round < block.round() and @verifies(block.certificate)
+}
+
+// The rest is what proofs can see, and replicas can't.
+
+pub spec fn Notary.block_of(self, id: BlockId) -> Block? { @blocks.get(id) }
+pub spec fn Notary.knows(self, id: BlockId) -> Bool { @block_of(id) is not none }
+
+pub spec fn Notary.parent_of(self, id: BlockId) -> BlockId {
+  if @block_of(id) is some(block) { block.certificate.block } else { genesis_id }
+}
+
+pub spec fn Notary.grandparent_of(self, id: BlockId) -> BlockId { @parent_of(@parent_of(id)) }
+
+pub spec fn Notary.has_voted(self, voter: Int, block: BlockId) -> Bool {
+  0 <= voter < @votes.size and @votes[voter].has(block)
+}
+
+// How many of the first `among` replicas have voted for a block.
+pub spec fn Notary.votes_for(self, block: BlockId, among: Int) -> Int {
+  if among <= 0 {
+    0
+  } else {
+    @votes_for(block, among - 1) + Int(@has_voted(among - 1, block))
+  }
+}
+
+// More than two thirds have voted for the block, whether or not anyone holds a certificate.
+pub spec fn Notary.is_certified(self, block: BlockId) -> Bool {
+  block == genesis_id or 3 * @votes_for(block, @committee.size) > 2 * @committee.size
+}
+
+// Blocks never change, and they stay certified.
+pub spec fn Notary.grew_from(self, earlier: Notary) -> Bool {
+  @committee == earlier.committee
+    and (every id: BlockId {
+      if earlier.knows(id) { @block_of(id) == earlier.block_of(id) }
+    })
+    and (every id: BlockId {
+      if earlier.is_certified(id) { @is_certified(id) }
+    })
+}
+
+pub spec fn Notary.has_same_votes(self, voter: Int, earlier: Notary) -> Bool {
+  every block: BlockId { @has_voted(voter, block) == earlier.has_voted(voter, block) }
+}
+
+pub spec fn Notary.has_same_votes_except(self, signer: Int, earlier: Notary) -> Bool {
+  every voter in 0..@committee.size { voter == signer or @has_same_votes(voter, earlier) }
+}
+
+proof fn more_votes(earlier: Notary, later: Notary, block: BlockId, among: Int) {
+  require every voter in 0..among {
+    if earlier.has_voted(voter, block) { later.has_voted(voter, block) }
+  }
+
+  claim later.votes_for(block, among) >= earlier.votes_for(block, among)
+
+  if among > 0 { more_votes(earlier, later, block, among - 1) }
 }

@@ -49,6 +49,9 @@ pub fn Voter.vote(edit self, block: Block, parent: Block, edit notary: Notary) f
     block.parent() == old @lock or block.parent().round > (old @lock).round
   }
 
+  claim if (old self).agrees_with(old notary) { @agrees_with(notary) }
+  claim notary.grew_from(old notary) and notary.has_same_votes_except(@id, old notary)
+
   // It votes unless it has a reason not to, and then nothing changes.
   claim succeeds == ((old self).refusal(block, parent, old notary) is none)
   claim if succeeds { notary.is_signed(@id, block.id) }
@@ -58,4 +61,51 @@ pub fn Voter.vote(edit self, block: Block, parent: Block, edit notary: Notary) f
   @lock_parent_of(parent)
   @last_vote = block.id
   notary.sign(Vote { voter: @id, block: block.id })
+}
+
+// The voting rules again, this time as facts about everything that a replica has ever signed.
+pub spec fn has_voted_honestly(voter: Int, notary: Notary) -> Bool {
+  votes_on_certificates(voter, notary)
+    and votes_once_a_round(voter, notary)
+    and respects_locks(voter, notary)
+}
+
+spec fn votes_on_certificates(voter: Int, notary: Notary) -> Bool {
+  every block: BlockId {
+    if notary.has_voted(voter, block) {
+      notary.knows(block)
+        and notary.knows(notary.parent_of(block))
+        and notary.is_certified(notary.parent_of(block))
+    }
+  }
+}
+
+spec fn votes_once_a_round(voter: Int, notary: Notary) -> Bool {
+  every a: BlockId {
+    every b: BlockId {
+      if notary.has_voted(voter, a) and notary.has_voted(voter, b) and a.round == b.round { a == b }
+    }
+  }
+}
+
+// A vote locks its block's grandparent, and no later vote is on a certificate older than that.
+spec fn respects_locks(voter: Int, notary: Notary) -> Bool {
+  every earlier: BlockId {
+    every later: BlockId {
+      if notary.has_voted(voter, earlier)
+          and notary.has_voted(voter, later)
+          and earlier.round < later.round {
+        notary.parent_of(later).round >= notary.grandparent_of(earlier).round
+      }
+    }
+  }
+}
+
+// The voter has been honest so far, and its last vote and its lock cover all that it has signed.
+pub spec fn Voter.agrees_with(self, notary: Notary) -> Bool {
+  has_voted_honestly(@id, notary) and every block: BlockId {
+    if notary.has_voted(@id, block) {
+      block.round <= @last_vote.round and notary.grandparent_of(block).round <= @lock.round
+    }
+  }
 }
