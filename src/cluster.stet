@@ -4,7 +4,7 @@ import ./block { Block, Certificate, ReplicaId, Request, Round, Vote }
 import ./committee { Committee }
 import ./message { Action, Event }
 import ./notary { Notary }
-import ./replica { Replica }
+import ./replica { Replica, still_agrees }
 
 // A liar has a replica too, to follow along with. What sets it apart is that it signs anything.
 pub type Cluster {
@@ -12,6 +12,10 @@ pub type Cluster {
   pub readonly replicas: List<Replica>,
   pub readonly is_liar: List<Bool>,
 }
+  claim @replicas.size == @notary.committee.size and @is_liar.size == @replicas.size
+  claim every id, replica in @replicas { replica.voter.id == id }
+  // No honest replica has ever voted or committed against the rules.
+  claim every id, replica in @replicas { @is_liar[id] or replica.agrees_with(@notary) }
 
 pub fn Cluster.new(committee: Committee, liars: [ReplicaId]) -> Cluster {
   Cluster {
@@ -22,7 +26,13 @@ pub fn Cluster.new(committee: Committee, liars: [ReplicaId]) -> Cluster {
 }
 
 pub fn Cluster.handle(edit self, id: ReplicaId, event: Event) -> List<Action> {
-  @replicas[id].handle(event, edit @notary)
+  spec earlier = @notary
+  actions = @replicas[id].handle(event, edit @notary)
+  prove every other, replica in @replicas { @is_liar[other] or replica.agrees_with(@notary) } by {
+    still_agrees(replica, earlier, @notary)
+  }
+
+  actions
 }
 
 pub fn Cluster.forge_block(

@@ -6,6 +6,7 @@ pub type Ledger { pub readonly blocks: List<Block> }
   // The blocks are one chain from genesis.
   claim @blocks.size > 0 and @blocks[0].id == genesis_id
   claim every i in 1..@blocks.size { @blocks[i].parent() == @blocks[i - 1].id }
+  claim every i in 1..@blocks.size { @blocks[i].round() > @blocks[i - 1].round() }
   // A commit is never undone.
   claim every method { (old @blocks).is_prefix_of(@blocks) }
 
@@ -30,14 +31,40 @@ pub fn Ledger.commit(edit self, branch: [Block], certificate: Certificate, notar
   }
 
   claim if fails { @blocks == old @blocks }
+  claim if (old self).agrees_with(notary) { @agrees_with(notary) }
 
   if not is_certified_branch(@tip(), branch, certificate, notary) { fail BadEvidence {} }
   count = decided_count(branch)
+  prove if count > 0 { decides(branch[count + 1].id, branch[count - 1].id, notary) } by {
+    prove begins_three_chain(branch, count - 1)
+    prove branch[count + 1].parent() == branch[count].id
+    prove branch[count].parent() == branch[count - 1].id
+    prove is_genuine_and_certified(branch[count + 1], notary)
+    prove is_genuine_and_certified(branch[count], notary)
+    prove is_genuine_and_certified(branch[count - 1], notary)
+    prove notary.parent_of(branch[count + 1].id) == branch[count].id
+    prove notary.parent_of(branch[count].id) == branch[count - 1].id
+  }
+
   @blocks.extend(branch[..count])
   count
 }
 
 fn is_certified_branch(root: BlockId, branch: [Block], top: Certificate, notary: Notary) -> Bool {
+  claim if result {
+    every block in branch { is_genuine_and_certified(block, notary) }
+  } by {
+    prove every i in 0..branch.size { notary.is_certified(branch[i].id) } by {
+      prove if i + 1 < branch.size { branch[i + 1].parent() == branch[i].id }
+    }
+  }
+
+  claim if result {
+    every i in 1..branch.size { branch[i].parent() == branch[i - 1].id }
+  }
+
+  claim if result and branch.size > 0 { branch[0].parent() == root }
+
   is_linked = every i, block in branch {
     block.parent() == if i == 0 { root } else { branch[i - 1].id }
   }
@@ -70,3 +97,36 @@ fn decided_count(branch: [Block]) -> Size {
 }
 
 fn is_next(parent: Block, child: Block) -> Bool { child.round() == parent.round() + 1 }
+
+// `first` and `third` are the ends of three certified blocks in consecutive rounds.
+pub spec fn decides(third: BlockId, first: BlockId, notary: Notary) -> Bool {
+  second = notary.parent_of(third)
+  notary.knows(third)
+    and notary.knows(second)
+    and notary.parent_of(second) == first
+    and notary.is_certified(first)
+    and notary.is_certified(second)
+    and notary.is_certified(third)
+    and second.round == first.round + 1
+    and third.round == first.round + 2
+}
+
+spec fn is_genuine_and_certified(block: Block, notary: Notary) -> Bool {
+  notary.block_of(block.id) == block and notary.is_certified(block.id)
+}
+
+// Every committed block is genuine and certified, and the last one has been decided.
+pub spec fn Ledger.agrees_with(self, notary: Notary) -> Bool {
+  (every block in @blocks { is_genuine_and_certified(block, notary) })
+    and (@blocks.size == 1 or any third: BlockId { decides(third, @tip(), notary) })
+}
+
+// Nothing that's signed later takes away the grounds for a commit.
+pub proof fn ledger_still_agrees(ledger: Ledger, earlier: Notary, later: Notary) {
+  require later.grew_from(earlier)
+  claim if ledger.agrees_with(earlier) { ledger.agrees_with(later) }
+
+  prove every third: BlockId {
+    if decides(third, ledger.tip(), earlier) { decides(third, ledger.tip(), later) }
+  }
+}

@@ -89,6 +89,10 @@ pub fn Notary.verifies(self, certificate: Certificate) -> Bool {
 
 // Whether the block is genuine, and has a true certificate for a block of an earlier round.
 pub fn Notary.is_well_formed(self, block: Block) -> Bool {
+  claim if result {
+    @block_of(block.id) == block and @is_certified(block.parent())
+  }
+
   @is_genuine(block) and block.parent().round < block.round() and @verifies(block.certificate)
 }
 
@@ -118,6 +122,7 @@ pub spec fn Notary.votes_for(self, block: BlockId, among: Int) -> Int {
 
 // More than two thirds have voted for the block, whether or not anyone holds a certificate.
 pub spec fn Notary.is_certified(self, block: BlockId) -> Bool {
+  opaque
   block == genesis_id or 3 * @votes_for(block, @committee.size) > 2 * @committee.size
 }
 

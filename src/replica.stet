@@ -2,14 +2,14 @@
 // and returns what it wants done.
 import ./block { Block, BlockId, ReplicaId, Request, Round, Vote, genesis_id }
 import ./committee { Committee }
-import ./ledger { Ledger }
+import ./ledger { Ledger, ledger_still_agrees }
 import ./message { Action, Event, Message, Timeout }
 import ./notary { Notary }
 import ./pacemaker { Pacemaker }
 import ./pool { Pool }
 import ./tally { Tally }
 import ./tree { Tree }
-import ./voter { Voter }
+import ./voter { Voter, voter_still_agrees }
 
 pub type Replica {
   pub readonly voter: Voter,
@@ -35,8 +35,27 @@ pub fn Replica.waiting(self) -> List<Request> { @pool.waiting(@tree.branch(@tall
 
 pub fn Replica.block(self, id: BlockId) -> read Block? { @tree.get(id) else @ledger.get(id) }
 
+pub spec fn Replica.agrees_with(self, notary: Notary) -> Bool {
+  @voter.agrees_with(notary) and @ledger.agrees_with(notary)
+}
+
+pub proof fn still_agrees(replica: Replica, earlier: Notary, later: Notary) {
+  require later.grew_from(earlier)
+  claim if replica.agrees_with(earlier) and later.has_same_votes(replica.voter.id, earlier) {
+    replica.agrees_with(later)
+  }
+
+  voter_still_agrees(replica.voter, earlier, later)
+  ledger_still_agrees(replica.ledger, earlier, later)
+}
+
 // Takes note of an event, and then applies each rule that has become ready.
 pub fn Replica.handle(edit self, event: Event, edit notary: Notary) -> List<Action> {
+  // Whatever the event, it keeps to the voting and commit rules, and signs only for itself.
+  claim if (old self).agrees_with(old notary) { @agrees_with(notary) }
+  claim notary.grew_from(old notary) and notary.has_same_votes_except(@voter.id, old notary)
+  claim @voter.id == old @voter.id
+
   var out = List<Action>()
   match event {
     :start => {}
@@ -117,6 +136,9 @@ fn Replica.fetch(edit self, missing: BlockId, edit out: List<Action>) {
 
 // Locks, commits and prunes by the highest certificate, once its whole branch is here.
 fn Replica.follow_highest(edit self, notary: Notary, edit out: List<Action>) {
+  claim if (old self).agrees_with(notary) { @agrees_with(notary) }
+  claim @voter.id == old @voter.id
+
   top = @tally.highest.block
   if top == @followed { return }
   match @tree.ancestry(top) {
@@ -166,6 +188,10 @@ fn Replica.set_timer(edit self, edit out: List<Action>) {
 
 // Answers this round's proposal, once its ancestors are here. The vote goes to the next leader.
 fn Replica.vote(edit self, edit notary: Notary, edit out: List<Action>) {
+  claim if (old self).agrees_with(old notary) { @agrees_with(notary) }
+  claim notary.grew_from(old notary) and notary.has_same_votes_except(@voter.id, old notary)
+  claim @voter.id == old @voter.id
+
   round = @round()
   block = @proposals.get(round) else return
   match @tree.ancestry(block.parent()) {
@@ -190,6 +216,10 @@ fn cast_vote(edit voter: Voter, block: Block, parent: Block, edit notary: Notary
 
 // A leader extends its highest certificate. It needs that whole branch, to know what's waiting.
 fn Replica.propose(edit self, edit notary: Notary, edit out: List<Action>) {
+  claim if (old self).agrees_with(old notary) { @agrees_with(notary) }
+  claim notary.grew_from(old notary) and notary.has_same_votes_except(@voter.id, old notary)
+  claim @voter.id == old @voter.id
+
   round = @round()
   if notary.committee.leader(round) != @voter.id or @last_proposed == round { return }
   :rooted(branch) = @tree.ancestry(@tally.highest.block) else return

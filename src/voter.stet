@@ -109,3 +109,11 @@ pub spec fn Voter.agrees_with(self, notary: Notary) -> Bool {
     }
   }
 }
+
+// Nothing that others do can spoil a voter's record.
+pub proof fn voter_still_agrees(voter: Voter, earlier: Notary, later: Notary) {
+  require later.grew_from(earlier)
+  claim if voter.agrees_with(earlier) and later.has_same_votes(voter.id, earlier) {
+    voter.agrees_with(later)
+  }
+}
