@@ -1,0 +1,145 @@
+// The safety theorem of HotStuff, proved of the replicas that the command runs. None of this runs.
+import ./block { BlockId }
+import ./cluster { Cluster }
+import ./ledger { Ledger, decides }
+import ./notary { Notary }
+import ./voter { has_voted_honestly }
+
+// With fewer than a third lying, one honest replica's committed chain always begins the other's.
+// This is about every Cluster, so it holds for any number of replicas and after any events.
+pub proof fn honest_chains_never_conflict(cluster: Cluster, a: Size, b: Size) {
+  require 3 * cluster.is_liar.count(lies => lies) < cluster.replicas.size
+  require a < cluster.replicas.size and not cluster.is_liar[a]
+  require b < cluster.replicas.size and not cluster.is_liar[b]
+  claim cluster.replicas[a].ledger.blocks.is_prefix_of(cluster.replicas[b].ledger.blocks)
+    or cluster.replicas[b].ledger.blocks.is_prefix_of(cluster.replicas[a].ledger.blocks)
+
+  prove every voter, lies in cluster.is_liar {
+    lies or has_voted_honestly(voter, cluster.notary)
+  } by {
+    prove cluster.replicas[voter].voter.id == voter
+  }
+
+  ours = cluster.replicas[a].ledger
+  theirs = cluster.replicas[b].ledger
+  if ours.tip().round <= theirs.tip().round {
+    earlier_is_prefix(cluster.notary, cluster.is_liar, ours, theirs)
+  } else {
+    earlier_is_prefix(cluster.notary, cluster.is_liar, theirs, ours)
+  }
+}
+
+// However many others lie, an honest replica has never signed two blocks of one round.
+pub proof fn nobody_honest_votes_twice(cluster: Cluster, voter: Size, a: BlockId, b: BlockId) {
+  require voter < cluster.replicas.size and not cluster.is_liar[voter]
+  require cluster.notary.has_voted(voter, a) and cluster.notary.has_voted(voter, b)
+  claim a == b or a.round != b.round
+
+  prove cluster.replicas[voter].voter.id == voter
+}
+
+spec fn is_mostly_honest(notary: Notary, is_liar: [Bool]) -> Bool {
+  is_liar.size == notary.committee.size
+    and 3 * is_liar.count(lies => lies) < is_liar.size
+    and every voter, lies in is_liar { lies or has_voted_honestly(voter, notary) }
+}
+
+// Unless someone honest voted for both blocks, only liars are counted twice.
+proof fn count_votes(notary: Notary, is_liar: [Bool], a: BlockId, b: BlockId, among: Int) {
+  require 0 <= among <= is_liar.size
+  claim notary.votes_for(a, among) + notary.votes_for(b, among)
+      <= among + is_liar[..among].count(lies => lies)
+    or any voter in 0..among {
+      not is_liar[voter] and notary.has_voted(voter, a) and notary.has_voted(voter, b)
+    }
+
+  if among > 0 { count_votes(notary, is_liar, a, b, among - 1) }
+}
+
+// Two quorums share an honest voter, so the voting rules hold between any two certified blocks.
+proof fn quorums_overlap(notary: Notary, is_liar: [Bool], a: BlockId, b: BlockId) {
+  require is_mostly_honest(notary, is_liar)
+  require a.round > 0 and b.round > 0 and notary.is_certified(a) and notary.is_certified(b)
+  claim if a.round == b.round { a == b }
+  claim if a.round < b.round { notary.parent_of(b).round >= notary.grandparent_of(a).round }
+
+  prove 3 * notary.votes_for(a, is_liar.size) > 2 * is_liar.size
+  prove 3 * notary.votes_for(b, is_liar.size) > 2 * is_liar.size
+
+  count_votes(notary, is_liar, a, b, is_liar.size)
+}
+
+// A certified chain that reaches the round of a decided block has that block in it.
+proof fn chain_has_decided(
+  notary: Notary,
+  is_liar: [Bool],
+  first: BlockId,
+  third: BlockId,
+  chain: Ledger,
+  height: Size,
+) {
+  require is_mostly_honest(notary, is_liar) and first.round > 0 and decides(third, first, notary)
+  require chain.agrees_with(notary)
+  require height < chain.blocks.size and chain.blocks[height].round() >= first.round
+  claim any block in chain.blocks { block.id == first }
+  decreases height
+
+  top = chain.blocks[height].id
+  second = notary.parent_of(third)
+  prove height > 0 and notary.parent_of(top) == chain.blocks[height - 1].id
+  if top.round == first.round {
+    quorums_overlap(notary, is_liar, first, top)
+  } else {
+    // Either `top` is one of the other two, or a lock kept its parent from being before `first`.
+    quorums_overlap(notary, is_liar, second, top)
+    quorums_overlap(notary, is_liar, third, top)
+    chain_has_decided(notary, is_liar, first, third, chain, height - 1)
+  }
+}
+
+// Two chains that share a block share all that's below it.
+proof fn same_below(notary: Notary, ours: Ledger, theirs: Ledger, i: Size, j: Size) {
+  require ours.agrees_with(notary) and theirs.agrees_with(notary)
+  require i < ours.blocks.size
+    and j < theirs.blocks.size
+    and ours.blocks[i].id == theirs.blocks[j].id
+  claim i == j and every k in 0..=i { ours.blocks[k] == theirs.blocks[k] }
+  decreases i
+
+  rounds_are_positive(ours, i)
+  rounds_are_positive(theirs, j)
+  prove ours.blocks[i] == theirs.blocks[j]
+  if i > 0 { same_below(notary, ours, theirs, i - 1, j - 1) }
+}
+
+proof fn rounds_are_positive(chain: Ledger, height: Size) {
+  require height < chain.blocks.size
+  claim chain.blocks[height].round() >= height
+
+  if height > 0 { rounds_are_positive(chain, height - 1) }
+}
+
+proof fn earlier_is_prefix(notary: Notary, is_liar: [Bool], earlier: Ledger, later: Ledger) {
+  require is_mostly_honest(notary, is_liar) and earlier.tip().round <= later.tip().round
+  require earlier.agrees_with(notary) and later.agrees_with(notary)
+  claim earlier.blocks.is_prefix_of(later.blocks)
+
+  height = earlier.blocks.size - 1
+  tip = earlier.tip()
+  rounds_are_positive(earlier, height)
+  prove every third: BlockId {
+    if height > 0 and decides(third, tip, notary) {
+      any block in later.blocks { block.id == tip }
+    }
+  } by {
+    chain_has_decided(notary, is_liar, tip, third, later, later.blocks.size - 1)
+  }
+
+  prove if height == 0 { later.blocks[0].id == tip }
+  prove any block in later.blocks { block.id == tip }
+  prove every at, block in later.blocks {
+    if block.id == tip { earlier.blocks.is_prefix_of(later.blocks) }
+  } by {
+    same_below(notary, earlier, later, height, at)
+  }
+}
