@@ -14,12 +14,6 @@ pub proof fn honest_chains_never_conflict(cluster: Cluster, a: Size, b: Size) {
   claim cluster.replicas[a].ledger.blocks.is_prefix_of(cluster.replicas[b].ledger.blocks)
     or cluster.replicas[b].ledger.blocks.is_prefix_of(cluster.replicas[a].ledger.blocks)
 
-  prove every voter, lies in cluster.is_liar {
-    lies or has_voted_honestly(voter, cluster.notary)
-  } by {
-    prove cluster.replicas[voter].voter.id == voter
-  }
-
   ours = cluster.replicas[a].ledger
   theirs = cluster.replicas[b].ledger
   if ours.tip().round <= theirs.tip().round {
@@ -34,8 +28,6 @@ pub proof fn nobody_honest_votes_twice(cluster: Cluster, voter: Size, a: BlockId
   require voter < cluster.replicas.size and not cluster.is_liar[voter]
   require cluster.notary.has_voted(voter, a) and cluster.notary.has_voted(voter, b)
   claim a == b or a.round != b.round
-
-  prove cluster.replicas[voter].voter.id == voter
 }
 
 spec fn is_mostly_honest(notary: Notary, is_liar: [Bool]) -> Bool {
@@ -63,9 +55,6 @@ proof fn quorums_overlap(notary: Notary, is_liar: [Bool], a: BlockId, b: BlockId
   claim if a.round == b.round { a == b }
   claim if a.round < b.round { notary.parent_of(b).round >= notary.grandparent_of(a).round }
 
-  prove 3 * notary.votes_for(a, is_liar.size) > 2 * is_liar.size
-  prove 3 * notary.votes_for(b, is_liar.size) > 2 * is_liar.size
-
   count_votes(notary, is_liar, a, b, is_liar.size)
 }
 
@@ -86,7 +75,6 @@ proof fn chain_has_decided(
 
   top = chain.blocks[height].id
   second = notary.parent_of(third)
-  prove height > 0 and notary.parent_of(top) == chain.blocks[height - 1].id
   if top.round == first.round {
     quorums_overlap(notary, is_liar, first, top)
   } else {
@@ -107,8 +95,6 @@ proof fn same_below(notary: Notary, ours: Ledger, theirs: Ledger, i: Size, j: Si
   decreases i
 
   rounds_are_positive(ours, i)
-  rounds_are_positive(theirs, j)
-  prove ours.blocks[i] == theirs.blocks[j]
   if i > 0 { same_below(notary, ours, theirs, i - 1, j - 1) }
 }
 
@@ -126,7 +112,6 @@ proof fn earlier_is_prefix(notary: Notary, is_liar: [Bool], earlier: Ledger, lat
 
   height = earlier.blocks.size - 1
   tip = earlier.tip()
-  rounds_are_positive(earlier, height)
   prove every third: BlockId {
     if height > 0 and decides(third, tip, notary) {
       any block in later.blocks { block.id == tip }
@@ -135,8 +120,6 @@ proof fn earlier_is_prefix(notary: Notary, is_liar: [Bool], earlier: Ledger, lat
     chain_has_decided(notary, is_liar, tip, third, later, later.blocks.size - 1)
   }
 
-  prove if height == 0 { later.blocks[0].id == tip }
-  prove any block in later.blocks { block.id == tip }
   prove every at, block in later.blocks {
     if block.id == tip { earlier.blocks.is_prefix_of(later.blocks) }
   } by {

@@ -28,6 +28,8 @@ pub fn Cluster.new(committee: Committee, liars: [ReplicaId]) -> Cluster {
 pub fn Cluster.handle(edit self, id: ReplicaId, event: Event) -> List<Action> {
   spec earlier = @notary
   actions = @replicas[id].handle(event, edit @notary)
+
+  // A replica signs only for itself, so the others' records still stand.
   prove every other, replica in @replicas { @is_liar[other] or replica.agrees_with(@notary) } by {
     still_agrees(replica, earlier, @notary)
   }

@@ -35,16 +35,9 @@ pub fn Ledger.commit(edit self, branch: [Block], certificate: Certificate, notar
 
   if not is_certified_branch(@tip(), branch, certificate, notary) { fail BadEvidence {} }
   count = decided_count(branch)
-  prove if count > 0 { decides(branch[count + 1].id, branch[count - 1].id, notary) } by {
-    prove begins_three_chain(branch, count - 1)
-    prove branch[count + 1].parent() == branch[count].id
-    prove branch[count].parent() == branch[count - 1].id
-    prove is_genuine_and_certified(branch[count + 1], notary)
-    prove is_genuine_and_certified(branch[count], notary)
-    prove is_genuine_and_certified(branch[count - 1], notary)
-    prove notary.parent_of(branch[count + 1].id) == branch[count].id
-    prove notary.parent_of(branch[count].id) == branch[count - 1].id
-  }
+
+  // This names the block whose certificate decides the new tip.
+  prove if count > 0 { decides(branch[count + 1].id, branch[count - 1].id, notary) }
 
   @blocks.extend(branch[..count])
   count
@@ -53,10 +46,6 @@ pub fn Ledger.commit(edit self, branch: [Block], certificate: Certificate, notar
 fn is_certified_branch(root: BlockId, branch: [Block], top: Certificate, notary: Notary) -> Bool {
   claim if result {
     every block in branch { is_genuine_and_certified(block, notary) }
-  } by {
-    prove every i in 0..branch.size { notary.is_certified(branch[i].id) } by {
-      prove if i + 1 < branch.size { branch[i + 1].parent() == branch[i].id }
-    }
   }
 
   claim if result {
@@ -125,8 +114,4 @@ pub spec fn Ledger.agrees_with(self, notary: Notary) -> Bool {
 pub proof fn ledger_still_agrees(ledger: Ledger, earlier: Notary, later: Notary) {
   require later.grew_from(earlier)
   claim if ledger.agrees_with(earlier) { ledger.agrees_with(later) }
-
-  prove every third: BlockId {
-    if decides(third, ledger.tip(), earlier) { decides(third, ledger.tip(), later) }
-  }
 }

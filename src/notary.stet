@@ -32,14 +32,7 @@ pub fn Notary.make_block(
   var id = BlockId { round }
   while @blocks.has(id) { id.face += 1 }
   made = Block { id, certificate, requests }
-  spec earlier = self
   @blocks[id] = made
-  prove every block: BlockId {
-    @votes_for(block, @committee.size) >= earlier.votes_for(block, @committee.size)
-  } by {
-    more_votes(earlier, self, block, @committee.size)
-  }
-
   made
 }
 
@@ -51,13 +44,7 @@ pub fn Notary.sign(edit self, vote: Vote) {
       == (block == vote.block or (old self).has_voted(vote.voter, block))
   }
 
-  spec earlier = self
   @votes[vote.voter].add(vote.block)
-  prove every block: BlockId {
-    @votes_for(block, @committee.size) >= earlier.votes_for(block, @committee.size)
-  } by {
-    more_votes(earlier, self, block, @committee.size)
-  }
 }
 
 // Whether the block's contents match its id.
@@ -143,14 +130,4 @@ pub spec fn Notary.has_same_votes(self, voter: Int, earlier: Notary) -> Bool {
 
 pub spec fn Notary.has_same_votes_except(self, signer: Int, earlier: Notary) -> Bool {
   every voter in 0..@committee.size { voter == signer or @has_same_votes(voter, earlier) }
-}
-
-proof fn more_votes(earlier: Notary, later: Notary, block: BlockId, among: Int) {
-  require every voter in 0..among {
-    if earlier.has_voted(voter, block) { later.has_voted(voter, block) }
-  }
-
-  claim later.votes_for(block, among) >= earlier.votes_for(block, among)
-
-  if among > 0 { more_votes(earlier, later, block, among - 1) }
 }
