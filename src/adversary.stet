@@ -30,8 +30,8 @@ pub fn Adversary.rewrite(
       :stale => propose_stale(deed.actor, block, edit cluster)
     }
 
-    // The liars voted for this when it was made.
-    :send(_, :vote(block))
+    // The liars voted for their own blocks when they made them, whatever the honest rules say.
+    :send(_, :vote(block)) | :report(:refused(block, _)) | :report(:ignored(block))
       if cluster.is_liar[deed.actor] and script.conduct(block.round).is_lie => []
     else => [deed]
   }
@@ -58,9 +58,10 @@ fn Adversary.show_two_faces(
   back = if is_real_in_front { empty } else { real }
   @last_faces = Faces { front: front.id, back: back.id }
 
+  // The leader keeps both, or a face that only liars certified could be fetched from nobody.
   honest = cluster.honest()
   half = honest.size / 2
-  show(leader, front, honest[..half])
+  show(leader, front, honest[..half] + [leader])
     + show(leader, back, honest[half..] + cluster.liars())
     + endorse(front.id, edit cluster)
     + endorse(back.id, edit cluster)

@@ -25,7 +25,7 @@ test "the picture shows a fork, its locks and commits, and where its requests we
 
     replica   lock  commit  round  executed  waiting  fetched  pruned
     A         b3    b2'         6         1        2        1       1
-    B (liar)  b3    b2'         6         1        2        0       0
+    B (liar)  b3    b2'         6         1        2        0       1
     C         b4    b2'         7         1        0        0       0
     D         b3    b2'         6         1        2        0       0
 
@@ -36,7 +36,7 @@ test "the picture shows a fork, its locks and commits, and where its requests we
 }
 
 test "the picture says who refused a block" {
-  expect drawing(4, 4, [(4, :stale)]).contains("refused by A B C D")
+  expect drawing(4, 4, [(4, :stale)]).contains("refused by A B C\n")
 }
 
 test "the picture reports a conflict" {

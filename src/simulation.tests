@@ -95,6 +95,11 @@ test "too many two-faced leaders can split the honest replicas" {
   expect play(Script { ..script, seed: each(1..=10) }).cluster.conflict() == (4, 5)
 }
 
+test "the tree keeps growing even if everyone is two-faced" {
+  outcome = play(with_leaders(4, 4, [1, 2, 3, 4].map(round => (round, Conduct.two_faced))))
+  expect outcome.seen.any(seen => seen is :acted(3, :send(_, :proposal(_))))
+}
+
 type Seats = Int where 1 <= it <= 10
 const stormy_rounds = 12
 
