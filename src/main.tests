@@ -30,6 +30,12 @@ test "the trace tells how a replica that saw the losing face recovers" with scen
   })
 }
 
+test "the picture says who was cut off, and which round got stuck" with scenarios {
+  with_tool(() => {
+    expect run_command("--cut A,B:3").stdout.contains("3  C (A B cut off) (stuck)")
+  })
+}
+
 table Mistake    | arguments: Str             | complaint: Str {
   no_replicas    | "-n 0"                     | "at least 1"
   no_rounds      | "-r 0"                     | "at least 1"

@@ -91,7 +91,10 @@ fn Picture.tree(self) -> Text {
 fn Picture.leader_label(self, round: Round) -> Text {
   var label = names.replica(@script.committee.leader(round))
   if @script.conduct(round) != :honest { label.add(" {@script.conduct(round).label}") }
-  if @script.cuts.any(cut => cut.rounds.has(round)) { label.add(" (cut)") }
+  for cut in @script.cuts {
+    if cut.rounds.has(round) { label.add(" ({names.replicas(cut.group)} cut off)") }
+  }
+
   if @chronicle.stuck_rounds.has(round) { label.add(" (stuck)") }
   label
 }
