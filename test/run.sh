@@ -1,0 +1,26 @@
+#!/bin/sh
+# Runs the built program, $PROGRAM, on large scripts and for each exit code.
+set -e
+
+# Takes an exit code, some text that must be printed, and the program's arguments.
+check() {
+  expected=$1
+  text=$2
+  shift 2
+  code=0
+  "$PROGRAM" "$@" > out 2>&1 || code=$?
+  if [ "$code" != "$expected" ] || ! grep -qF -- "$text" out; then
+    echo "$*: expected '$text' and exit code $expected, but got $code and:"
+    tail out
+    exit 1
+  fi
+}
+
+check 0 'r3 moved to b4' --rounds 11 --two-faced 3 --silent 6
+check 1 'CONFLICT: E and F' --replicas 6 --rounds 4 --two-faced 1-4
+check 2 'no replica E' --silent E
+
+check 0 '■ b49997' --rounds 50000 --two-faced D
+check 0 '■ b197' --replicas 100 --rounds 200 --two-faced 1-33 --silent AX
+check 0 '◀ commit B C D' --rounds 10000 --cut D:1-9990
+check 0 'r60001..r80000 moved to b5' --requests 20000 --two-faced 4
