@@ -12,3 +12,17 @@
 4. A block is committed only when it, or a descendant, is the first of three certified blocks in consecutive rounds. A commit is never undone.
 5. No request is lost or carried out twice. One on an abandoned branch goes back to waiting.
 6. With fewer than a third of the replicas silent or lying, and a timely network, commits keep coming, and a replica that fell behind catches up.
+
+## Other rules that a user would notice
+- A quorum is more than two thirds, so with three replicas or fewer it's all of them.
+- A replica locks a certified block's parent, whether or not it goes on to vote. It votes only in its current round, and only once it holds the block's ancestors.
+- Clients send each request to every replica, and a leader takes all that are waiting. A replica doesn't adopt a request that it has only seen in a block.
+- A silent leader sends nothing while it's in its round, and isn't counted as a liar. One two-faced or stale round makes a replica a liar for the whole run.
+- A two-faced leader shows its real block to the first half of the honest replicas, rounded down, and an empty one, such as b4', to the rest. If the leader before had both faces certified, it extends both.
+- A stale leader proposes an empty block two certificates back. Every liar votes for every two-faced or stale block.
+- A script may have a third or more lying, to show what breaks. One that gives a round two kinds of leader, or names a round or a replica that the run lacks, is refused.
+- A message takes 6 to 10 ms, or up to 300 ms if it's late. A round times out after 100 ms, with no backoff. The same options always give the same run.
+- A cut's rounds are those of the replica that's furthest ahead.
+- A round that lasts a second is marked as stuck. Every message then gets through until it ends, apart from a silent leader's proposal, so every run ends.
+- Once a replica passes the last round, timers stop and the messages in flight are delivered. So replicas can end at different commits.
+- The drawing marks only honest replicas' locks and commits. It calls a block committed if one of them has committed it, abandoned if such a commit rules it out, and certified if a quorum has voted for it, even if nobody collected the votes.
