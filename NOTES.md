@@ -26,3 +26,4 @@
 - A round that lasts a second is marked as stuck. Every message then gets through until it ends, apart from a silent leader's proposal, so every run ends.
 - Once a replica passes the last round, timers stop and the messages in flight are delivered. So replicas can end at different commits.
 - The drawing marks only honest replicas' locks and commits. It calls a block committed if one of them has committed it, abandoned if such a commit rules it out, and certified if a quorum has voted for it, even if nobody collected the votes.
+- Replicas, rounds and requests have no upper limit. A run that doesn't fit in memory stops with exit code 102.
