@@ -23,6 +23,14 @@ pub proof fn honest_chains_never_conflict(cluster: Cluster, a: Size, b: Size) {
   }
 }
 
+// So with fewer than a third lying, the verdict is always that they agree.
+pub proof fn no_conflict_is_found(cluster: Cluster) {
+  require 3 * cluster.is_liar.count(lies => lies) < cluster.replicas.size
+  claim cluster.conflict() is none
+
+  if cluster.conflict() is some((a, b)) { honest_chains_never_conflict(cluster, a, b) }
+}
+
 // However many others lie, an honest replica has never signed two blocks of one round.
 pub proof fn nobody_honest_votes_twice(cluster: Cluster, voter: Size, a: BlockId, b: BlockId) {
   require voter < cluster.replicas.size and not cluster.is_liar[voter]

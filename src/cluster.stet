@@ -16,8 +16,13 @@ pub type Cluster {
   claim every id, replica in @replicas { replica.voter.id == id }
   // No honest replica has ever voted or committed against the rules.
   claim every id, replica in @replicas { @is_liar[id] or replica.agrees_with(@notary) }
+  // Nobody is let off those rules by being called a liar afterward.
+  claim every method { @is_liar == old @is_liar }
 
 pub fn Cluster.new(committee: Committee, liars: [ReplicaId]) -> Cluster {
+  claim result.notary.committee == committee
+  claim every id, lies in result.is_liar { lies == liars.has(id) }
+
   Cluster {
     notary: Notary(committee),
     replicas: List.filled_by(committee.size, id => Replica(id, committee)),
@@ -54,12 +59,33 @@ pub fn Cluster.sign_as_liar(edit self, vote: Vote) {
 
 pub fn Cluster.liars(self) -> List<ReplicaId> { @notary.committee.ids().filter(id => @is_liar[id]) }
 
+pub spec fn Cluster.is_honest(self, id: Int) -> Bool {
+  0 <= id < @is_liar.size and not @is_liar[id]
+}
+
+// Both replicas are honest, and neither's committed chain begins the other's.
+pub spec fn Cluster.are_split(self, a: Int, b: Int) -> Bool {
+  @is_honest(a)
+    and @is_honest(b)
+    and not @replicas[a].ledger.blocks.is_prefix_of(@replicas[b].ledger.blocks)
+    and not @replicas[b].ledger.blocks.is_prefix_of(@replicas[a].ledger.blocks)
+}
+
 pub fn Cluster.honest(self) -> List<ReplicaId> {
+  claim every id: ReplicaId { result.has(id) == @is_honest(id) }
+
   @notary.committee.ids().filter(id => not @is_liar[id])
 }
 
 // Two honest replicas whose committed chains conflict, if there are any.
 pub fn Cluster.conflict(self) -> (ReplicaId, ReplicaId)? {
+  claim if result is some((a, b)) { a < b and @are_split(a, b) }
+  claim if result is none {
+    every a in 0..@replicas.size {
+      every b in 0..@replicas.size { not @are_split(a, b) }
+    }
+  }
+
   honest = @honest()
   furthest = try honest.max_by(id => @replicas[id].ledger.blocks.size)
   longest = @replicas[furthest].ledger.blocks

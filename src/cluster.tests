@@ -49,6 +49,32 @@ test "the attack that splits four replicas with two liars fails with one" {
   expect cluster.replicas[..3].map(replica => replica.ledger.tip().round) == [1, 0, 1]
 }
 
+// Grows a branch in these rounds, and returns its top.
+fn Cluster.grow(edit self, root: BlockId, rounds: [Round], audience: [ReplicaId]) -> BlockId {
+  var top = root
+  for round in rounds { top = @show(round, top, audience) }
+  top
+}
+
+fn Cluster.chain(self, id: ReplicaId) -> Text {
+  @replicas[id].ledger.blocks[1..].map(block => block.id.text()).join(" ")
+}
+
+test "a fork after a shared start is a conflict, and lagging behind isn't" {
+  var cluster = Cluster(four, [2, 3])
+  (first, second) = each((0, 1), (1, 0))
+  shared = cluster.grow(genesis_id, [1, 2], [0, 1])
+  _ = cluster.grow(shared, [3, 4, 5, 6], [first])
+  var rival = cluster.grow(shared, [3, 4, 5], [second])
+  expect cluster.chain(first) == "b1 b2 b3" and cluster.chain(second) == "b1 b2"
+  expect cluster.conflict() is none
+
+  rival = cluster.grow(rival, [6], [second])
+  expect cluster.chain(second) == "b1 b2 b3'" and cluster.conflict() == (0, 1)
+  _ = cluster.grow(rival, [7], [second])
+  expect cluster.chain(second) == "b1 b2 b3' b4'" and cluster.conflict() == (0, 1)
+}
+
 type Few = Int where 0 <= it <= 3
 data Move { is_next_round: Bool, parent_age: Few, left_out: Few }
 
