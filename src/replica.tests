@@ -1,4 +1,4 @@
-import ./block { genesis, genesis_certificate }
+import ./block { Certificate, genesis, genesis_certificate }
 import ./fixtures { certify, extend, four, grow, requests }
 
 // Replica 0, which leads rounds 1, 5 and 9, with the test playing the other three.
@@ -70,4 +70,73 @@ test "an abandoned branch is pruned, and its requests are proposed again" {
   expect lost.all(block => actions.has(:report(:pruned(block))))
   again = Block { id: BlockId { round: 9 }, certificate, requests: requests([2, 3]) }
   expect actions.has(:broadcast(:proposal(again)))
+}
+
+// The first three pose as a genuine block, under its id. The rest are hashed as they are.
+type Flaw =
+  | other_requests
+  | other_parent
+  | own_parent
+  | unsigned_parent
+  | too_few_signers
+  | too_many_signers
+  | parent_in_its_round
+  | parent_in_later_round
+
+// Makes a bad block for the same round as a genuine one, whose parent isn't genesis.
+fn Bench.counterfeit(edit self, genuine: Block, flaw: Flaw) -> Block {
+  round = genuine.round()
+  real = genuine.certificate
+  certificate = match flaw {
+    :other_requests => return Block { ..genuine, requests: requests([99]) }
+    :other_parent => return Block { ..genuine, certificate: genesis_certificate }
+    :own_parent => return Block { ..genuine, certificate: certify(edit @notary, genuine.id) }
+    :unsigned_parent => Certificate { ..real, block: BlockId { ..real.block, face: 9 } }
+    :too_few_signers => Certificate { ..real, signers: [false, false, true, true] }
+    :too_many_signers => Certificate { ..real, signers: real.signers + [true] }
+    :parent_in_its_round => certify(edit @notary, genuine.id)
+    :parent_in_later_round => certify(edit @notary, BlockId { round: round + 1 })
+  }
+
+  @notary.make_block(round, certificate, requests([99]))
+}
+
+// Proposes or supplies a block in its leader's name, and expects it to have no effect at all.
+fn Bench.expect_dropped(edit self, bad: Block) {
+  earlier = copy @replica
+  message = each(Message.proposal(bad), Message.blocks([bad]))
+  expect @handle(:message(four.leader(bad.round()), message)) == []
+  expect @replica == earlier
+}
+
+test "a bad block doesn't keep the genuine proposal from its vote" {
+  var bench = Bench()
+  branch = grow(edit bench.notary, [1, 2])
+  bad = bench.counterfeit(branch[1], each(Flaw.all))
+  _ = bench.offer(branch[0])
+  bench.expect_dropped(bad)
+  expect bench.offer(branch[1]).has(:send(2, :vote(branch[1].id)))
+  bench.expect_dropped(bad)
+  expect bench.replica.block(branch[1].id) == branch[1]
+}
+
+test "a bad block doesn't stand in for an ancestor that's being fetched" {
+  var bench = Bench()
+  branch = grow(edit bench.notary, [2, 3, 4, 5, 6])
+  bad = bench.counterfeit(branch[each(1..4)], each(Flaw.all))
+  _ = bench.offer(branch[4])
+  bench.expect_dropped(bad)
+
+  // Nor does it spoil the genuine blocks that come in the same reply.
+  expect bench.handle(:message(1, :blocks([bad] + branch[..4]))).has(:send(2, :vote(branch[4].id)))
+  expect bench.replica.ledger.blocks[1..] == branch[..2]
+  expect bench.replica.pool.executed.keys() == requests([2, 3])
+}
+
+test "a proposal for a round that has no leader is dropped" {
+  var bench = Bench()
+  earlier = copy bench.replica
+  block = bench.notary.make_block(each(0, -1, Int.min_value()), genesis_certificate, [])
+  expect bench.handle(:message(each(0..4), :proposal(each(block, genesis)))) == []
+  expect bench.replica == earlier
 }
