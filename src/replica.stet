@@ -30,8 +30,12 @@ pub fn Replica.new(id: ReplicaId, committee: Committee) -> Replica {
 
 pub fn Replica.round(self) -> Round { @pacemaker.round }
 
-// The requests that are neither committed nor on the branch of its highest certificate.
-pub fn Replica.waiting(self) -> List<Request> { @pool.waiting(@tree.branch(@tally.highest.block)) }
+// The requests that are neither committed nor on the branch of its highest certificate. A branch
+// that a commit has ruled out holds no request back, however high its certificate is.
+pub fn Replica.waiting(self) -> List<Request> {
+  top = @tally.highest.block
+  @pool.waiting(if @tree.ancestry(top) is :abandoned { [] } else { @tree.branch(top) })
+}
 
 pub fn Replica.block(self, id: BlockId) -> read Block? { @tree.get(id) else @ledger.get(id) }
 

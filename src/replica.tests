@@ -140,3 +140,16 @@ test "a proposal for a round that has no leader is dropped" {
   expect bench.handle(:message(each(0..4), :proposal(each(block, genesis)))) == []
   expect bench.replica == earlier
 }
+
+test "a request still waits if a branch that a commit has ruled out is certified with it" {
+  var bench = Bench()
+  for request in requests([3, 6]) { _ = bench.handle(:request(request)) }
+  for block in grow(edit bench.notary, [1, 2, 3, 4]) { _ = bench.offer(block) }
+  expect bench.replica.ledger.tip().round == 1 and bench.replica.waiting() == requests([6])
+
+  rival = grow(edit bench.notary, [6, 7])
+  _ = bench.offer(rival[0])
+  expect bench.offer(rival[1]).has(:report(:ignored(rival[1].id)))
+  expect not bench.notary.is_signed(0, rival[1].id)
+  expect bench.replica.waiting() == requests([3, 6])
+}
