@@ -3,6 +3,8 @@ import ./block { Block, BlockId, genesis_id }
 
 // A block may arrive before its ancestors, so not every block is joined to the root yet.
 pub type Tree { pub readonly root: BlockId = genesis_id, blocks: Map<BlockId, Block> = Map() }
+  claim every id, block in @blocks { block.id == id and block.parent().round < id.round }
+  claim every id, _ in @blocks { id.round > @root.round }
 
 pub type Ancestry =
   | rooted(List<Block>)  // The whole branch above the root, oldest first.
@@ -13,9 +15,25 @@ pub fn Tree.new() -> Tree { Tree {} }
 
 pub fn Tree.get(self, id: BlockId) -> read Block? { @blocks.get(id) }
 
+// The block that a branch grows from, where `top` is the branch's end.
+pub spec fn base_of(branch: [Block], top: BlockId) -> BlockId {
+  if branch.size == 0 { top } else { branch[0].parent() }
+}
+
+// These blocks are all here, each extends the one before, and the last is `top`.
+pub spec fn Tree.has_path(self, branch: [Block], top: BlockId) -> Bool {
+  (every block in branch { @get(block.id) == block })
+    and (every i in 1..branch.size { branch[i].parent() == branch[i - 1].id })
+    and (branch.size == 0 or branch[branch.size - 1].id == top)
+}
+
 // Returns false if the block is here already, or is too old to matter.
 pub fn Tree.add(edit self, block: Block) -> Bool {
   require block.parent().round < block.round()
+  claim result == (block.round() > @root.round and (old self).get(block.id) is none)
+  claim every id: BlockId {
+    if result and id == block.id { @get(id) == block } else { @get(id) == (old self).get(id) }
+  }
 
   if block.round() <= @root.round or @blocks.has(block.id) { return false }
   @blocks[block.id] = block
@@ -24,8 +42,18 @@ pub fn Tree.add(edit self, block: Block) -> Bool {
 
 // The block `top` and its ancestors, as far down as they're here, oldest first.
 pub fn Tree.branch(self, top: BlockId) -> List<Block> {
+  claim @has_path(result, top) and @get(base_of(result, top)) is none
+
   var branch = List<Block>(), next = top
   while @blocks.get(next) is some(block) {
+    invariant every found in branch { @get(found.id) == found }
+    invariant every i in 1..branch.size { branch[i - 1].parent() == branch[i].id }
+    invariant if branch.size == 0 {
+      next == top
+    } else {
+      branch[0].id == top and next == branch[branch.size - 1].parent()
+    }
+
     branch.push(block)
     next = block.parent()
   }
@@ -35,6 +63,13 @@ pub fn Tree.branch(self, top: BlockId) -> List<Block> {
 }
 
 pub fn Tree.ancestry(self, top: BlockId) -> Ancestry {
+  spec oldest = base_of(@branch(top), top)
+  claim match result {
+    :rooted(path) => @has_path(path, top) and base_of(path, top) == @root
+    :missing(id) => id == oldest and id.round > @root.round
+    :abandoned => oldest != @root and oldest.round <= @root.round
+  }
+
   branch = @branch(top)
   base = branch.first()?.parent() else top
   if base == @root { return :rooted(branch) }
@@ -44,13 +79,24 @@ pub fn Tree.ancestry(self, top: BlockId) -> Ancestry {
 // Moves the root up through newly committed blocks. Removes and returns the blocks that this rules
 // out, oldest first.
 pub fn Tree.prune(edit self, committed: [Block]) -> List<Block> {
-  for block in committed {
+  claim @root == (committed.last()?.id else old @root)
+  claim every id: BlockId { @get(id) is none or @get(id) == (old self).get(id) }
+
+  for at, block in committed {
+    invariant @root == (committed[..at].last()?.id else old @root)
+    invariant every id, kept in @blocks { (old @blocks).get(id) == kept }
+
     _ = @blocks.swap_remove(block.id)
     @root = block.id
   }
 
   var pruned = Map<BlockId, Block>()
-  for id in @blocks.keys().sorted_by(key => key.round) {
+  oldest_first = @blocks.keys().sorted_by(key => key.round)
+  for at, id in oldest_first {
+    invariant every i in 0..at {
+      oldest_first[i].round > @root.round or pruned.has(oldest_first[i])
+    }
+
     parent = @blocks[id].parent()
     if pruned.has(parent) or (parent != @root and parent.round <= @root.round) {
       pruned[id] = @blocks[id]

@@ -20,6 +20,7 @@ test "pruning keeps a block whose ancestors may yet arrive" {
   expect tree.prune(branch[..1]) == []
   expect tree.ancestry(branch[2].id) == :missing(branch[1].id)
   expect tree.ancestry(genesis_id) == :abandoned
+  expect tree.ancestry(BlockId { round: 1, face: 1 }) == :abandoned
   expect not tree.add(branch[0])
 }
 
