@@ -1,8 +1,9 @@
 // The safety theorem of HotStuff, proved of the replicas that the command runs. None of this runs.
-import ./block { BlockId }
+import ./block { Block, BlockId }
 import ./cluster { Cluster }
 import ./ledger { Ledger, decides }
 import ./notary { Notary }
+import ./pool { log_of }
 import ./voter { has_voted_honestly }
 
 // With fewer than a third lying, one honest replica's committed chain always begins the other's.
@@ -29,6 +30,21 @@ pub proof fn no_conflict_is_found(cluster: Cluster) {
   claim cluster.conflict() is none
 
   if cluster.conflict() is some((a, b)) { honest_chains_never_conflict(cluster, a, b) }
+}
+
+// What a client would notice: honest replicas execute the same requests in the same order.
+pub proof fn honest_logs_never_differ(cluster: Cluster, a: Size, b: Size) {
+  require 3 * cluster.is_liar.count(lies => lies) < cluster.replicas.size
+  require cluster.is_honest(a) and cluster.is_honest(b)
+
+  spec ours = cluster.replicas[a]
+  spec theirs = cluster.replicas[b]
+  claim ours.pool.executed.keys().is_prefix_of(theirs.pool.executed.keys())
+    or theirs.pool.executed.keys().is_prefix_of(ours.pool.executed.keys())
+
+  honest_chains_never_conflict(cluster, a, b)
+  log_grows_with_chain(ours.ledger.blocks, theirs.ledger.blocks)
+  log_grows_with_chain(theirs.ledger.blocks, ours.ledger.blocks)
 }
 
 // However many others lie, an honest replica has never signed two blocks of one round.
@@ -133,4 +149,10 @@ proof fn earlier_is_prefix(notary: Notary, is_liar: [Bool], earlier: Ledger, lat
   } by {
     same_below(notary, earlier, later, height, at)
   }
+}
+
+proof fn log_grows_with_chain(shorter: [Block], longer: [Block]) {
+  claim if shorter.is_prefix_of(longer) { log_of(shorter).is_prefix_of(log_of(longer)) }
+
+  if shorter.size < longer.size { log_grows_with_chain(shorter, longer[..longer.size - 1]) }
 }

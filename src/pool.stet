@@ -18,6 +18,28 @@ pub type Pool {
 
 pub fn Pool.new() -> Pool { Pool {} }
 
+// A log, followed by each of these requests that it doesn't have yet.
+pub spec fn appended(log: [Request], requests: [Request]) -> [Request] {
+  claim log.is_prefix_of(result)
+  claim every request: Request {
+    result.has(request) == (log.has(request) or requests.has(request))
+  }
+
+  last = requests.last() else return log
+  earlier = appended(log, requests[..requests.size - 1])
+  if earlier.has(last) { earlier } else { earlier + [last] }
+}
+
+// The requests of a chain of blocks, in order and without repeats.
+pub spec fn log_of(chain: [Block]) -> [Request] {
+  claim every request: Request {
+    result.has(request) == any block in chain { block.requests.has(request) }
+  }
+
+  last = chain.last() else return []
+  appended(log_of(chain[..chain.size - 1]), last.requests)
+}
+
 pub fn Pool.submit(edit self, request: Request) {
   claim @pending.has(request) or @executed.has(request)
   claim identical(@executed, old @executed)
@@ -30,6 +52,8 @@ pub fn Pool.execute(edit self, committed: Block) {
   claim every request: Request {
     @executed.has(request) == ((old @executed).has(request) or committed.requests.has(request))
   }
+
+  claim @executed.keys() == appended((old @executed).keys(), committed.requests)
 
   @executed.extend(committed.requests)
   @pending.retain(request => not @executed.has(request))

@@ -6,7 +6,7 @@ import ./ledger { Ledger, ledger_still_agrees }
 import ./message { Action, Event, Message, Timeout }
 import ./notary { Notary }
 import ./pacemaker { Pacemaker }
-import ./pool { Pool }
+import ./pool { Pool, log_of }
 import ./tally { Tally }
 import ./tree { Tree }
 import ./voter { Voter, voter_still_agrees }
@@ -23,6 +23,17 @@ pub type Replica {
   followed: BlockId = genesis_id,   // The last certified block that it locked and committed by.
   asked_for: Set<BlockId> = Set(),  // What it has tried to fetch since it last set its timer.
 }
+  claim @tree.root == @ledger.tip()
+  // It has executed the requests of its committed blocks, once each and in order, and no others.
+  claim @pool.executed.keys() == log_of(@ledger.blocks)
+  // It never undoes a commit, loses a request or moves its lock back.
+  claim every method { (old @ledger.blocks).is_prefix_of(@ledger.blocks) }
+  claim every method {
+    every request in old @pool.pending { @pool.pending.has(request) or @pool.executed.has(request) }
+  }
+  claim every method {
+    @voter.lock == old @voter.lock or @voter.lock.round > old @voter.lock.round
+  }
 
 pub fn Replica.new(id: ReplicaId, committee: Committee) -> Replica {
   Replica { voter: Voter(id), pacemaker: Pacemaker(committee) }
@@ -59,6 +70,7 @@ pub fn Replica.handle(edit self, event: Event, edit notary: Notary) -> List<Acti
   claim if (old self).agrees_with(old notary) { @agrees_with(notary) }
   claim notary.grew_from(old notary) and notary.has_same_votes_except(@voter.id, old notary)
   claim @voter.id == old @voter.id
+  claim if event is :request(request) { @pool.pending.has(request) or @pool.executed.has(request) }
 
   var out = List<Action>()
   match event {
@@ -162,7 +174,12 @@ fn Replica.commit(edit self, branch: [Block], notary: Notary, edit out: List<Act
   }
 
   if count == 0 { return }
-  for block in branch[..count] {
+  for at, block in branch[..count] {
+    invariant @pool.executed.keys() == log_of(old @ledger.blocks + branch[..at])
+    invariant every request in old @pool.pending {
+      @pool.pending.has(request) or @pool.executed.has(request)
+    }
+
     @pool.execute(block)
     out.push(:report(:committed(block)))
   }
