@@ -14,6 +14,7 @@ pub type Cluster {
 }
   claim @replicas.size == @notary.committee.size and @is_liar.size == @replicas.size
   claim every id, replica in @replicas { replica.voter.id == id }
+  claim every replica in @replicas { replica.holds_only_valid(@notary) }
   // No honest replica has ever voted or committed against the rules.
   claim every id, replica in @replicas { @is_liar[id] or replica.agrees_with(@notary) }
   // Nobody is let off those rules by being called a liar afterward.
@@ -36,6 +37,10 @@ pub fn Cluster.handle(edit self, id: ReplicaId, event: Event) -> List<Action> {
 
   // A replica signs only for itself, so the others' records still stand.
   prove every other, replica in @replicas { @is_liar[other] or replica.agrees_with(@notary) } by {
+    still_agrees(replica, earlier, @notary)
+  }
+
+  prove every replica in @replicas { replica.holds_only_valid(@notary) } by {
     still_agrees(replica, earlier, @notary)
   }
 

@@ -60,12 +60,14 @@ pub fn Notary.is_signed(self, voter: ReplicaId, block: BlockId) -> Bool {
 
 // Whether a quorum of the certificate's signers really voted for its block.
 pub fn Notary.verifies(self, certificate: Certificate) -> Bool {
+  claim result == @is_valid_certificate(certificate)
   claim if result { @is_certified(certificate.block) }
 
   if certificate.block == genesis_id { return true }
   if certificate.signers.size != @committee.size { return false }
   var signatures = 0
   for voter, is_named in certificate.signers {
+    invariant signatures == @signatures_in(certificate, voter)
     invariant signatures <= @votes_for(certificate.block, voter)
 
     if is_named and @is_signed(voter, certificate.block) { signatures += 1 }
@@ -76,6 +78,7 @@ pub fn Notary.verifies(self, certificate: Certificate) -> Bool {
 
 // Whether the block is genuine, and has a true certificate for a block of an earlier round.
 pub fn Notary.is_well_formed(self, block: Block) -> Bool {
+  claim result == @is_valid_block(block)
   claim if result {
     @block_of(block.id) == block and @is_certified(block.parent())
   }
@@ -113,7 +116,27 @@ pub spec fn Notary.is_certified(self, block: BlockId) -> Bool {
   block == genesis_id or 3 * @votes_for(block, @committee.size) > 2 * @committee.size
 }
 
-// Blocks never change, and they stay certified.
+// How many of the first `among` replicas are named in a certificate, and did vote for its block.
+spec fn Notary.signatures_in(self, certificate: Certificate, among: Int) -> Int {
+  if among <= 0 { return 0 }
+  is_real = certificate.signers.get(among - 1) == true and @has_voted(among - 1, certificate.block)
+  @signatures_in(certificate, among - 1) + Int(is_real)
+}
+
+pub spec fn Notary.is_valid_certificate(self, certificate: Certificate) -> Bool {
+  opaque
+  size = @committee.size
+  certificate.block == genesis_id
+    or (certificate.signers.size == size and 3 * @signatures_in(certificate, size) > 2 * size)
+}
+
+pub spec fn Notary.is_valid_block(self, block: Block) -> Bool {
+  @block_of(block.id) == block
+    and block.parent().round < block.round()
+    and @is_valid_certificate(block.certificate)
+}
+
+// Blocks never change, they stay certified, and certificates stay valid.
 pub spec fn Notary.grew_from(self, earlier: Notary) -> Bool {
   @committee == earlier.committee
     and (every id: BlockId {
@@ -121,6 +144,9 @@ pub spec fn Notary.grew_from(self, earlier: Notary) -> Bool {
     })
     and (every id: BlockId {
       if earlier.is_certified(id) { @is_certified(id) }
+    })
+    and (every certificate: Certificate {
+      if earlier.is_valid_certificate(certificate) { @is_valid_certificate(certificate) }
     })
 }
 

@@ -54,11 +54,25 @@ pub spec fn Replica.agrees_with(self, notary: Notary) -> Bool {
   @voter.agrees_with(notary) and @ledger.agrees_with(notary)
 }
 
+// Nothing that's forged or malformed has got in. This is true of a liar's replica too.
+pub spec fn Replica.holds_only_valid(self, notary: Notary) -> Bool {
+  opaque
+  notary.is_valid_certificate(@tally.highest)
+    and (every id: BlockId {
+      if @tree.get(id) is some(block) { notary.is_valid_block(block) }
+    })
+    and (every round, block in @proposals {
+      block.round() == round and notary.is_valid_block(block)
+    })
+}
+
 pub proof fn still_agrees(replica: Replica, earlier: Notary, later: Notary) {
   require later.grew_from(earlier)
   claim if replica.agrees_with(earlier) and later.has_same_votes(replica.voter.id, earlier) {
     replica.agrees_with(later)
   }
+
+  claim if replica.holds_only_valid(earlier) { replica.holds_only_valid(later) }
 
   voter_still_agrees(replica.voter, earlier, later)
   ledger_still_agrees(replica.ledger, earlier, later)
@@ -66,6 +80,9 @@ pub proof fn still_agrees(replica: Replica, earlier: Notary, later: Notary) {
 
 // Takes note of an event, and then applies each rule that has become ready.
 pub fn Replica.handle(edit self, event: Event, edit notary: Notary) -> List<Action> {
+  proved require @holds_only_valid(notary)
+  claim @holds_only_valid(notary)
+
   // Whatever the event, it keeps to the voting and commit rules, and signs only for itself.
   claim if (old self).agrees_with(old notary) { @agrees_with(notary) }
   claim notary.grew_from(old notary) and notary.has_same_votes_except(@voter.id, old notary)
@@ -99,6 +116,9 @@ fn Replica.receive(
   notary: Notary,
   edit out: List<Action>,
 ) {
+  proved require @holds_only_valid(notary)
+  claim @holds_only_valid(notary)
+
   match message {
     :proposal(block) => @receive_proposal(from, block, notary)
     :vote(block) => @tally.add_vote(Vote { voter: from, block }, notary)
@@ -118,6 +138,12 @@ fn Replica.receive(
 }
 
 fn Replica.receive_proposal(edit self, from: ReplicaId, block: Block, notary: Notary) {
+  // A bad block, or one that isn't from its round's leader, changes nothing.
+  claim identical(self, old self)
+    or (notary.is_valid_block(block)
+      and block.round() >= 1
+      and from == notary.committee.leader(block.round()))
+
   round = block.round()
   if round < 1 or from != notary.committee.leader(round) { return }
   if not notary.is_well_formed(block) { return }
@@ -127,6 +153,12 @@ fn Replica.receive_proposal(edit self, from: ReplicaId, block: Block, notary: No
 
 // Keeps a block and its certificate. Returns false if the block isn't well formed, or isn't new.
 fn Replica.store(edit self, block: Block, notary: Notary) -> Bool {
+  // A bad block changes nothing, and nothing that came earlier can keep a good one out.
+  claim notary.is_valid_block(block) or identical(self, old self)
+  claim if (old self).holds_only_valid(notary) and notary.is_valid_block(block) {
+    @tree.get(block.id) == block or block.round() <= @ledger.tip().round
+  }
+
   if not notary.is_well_formed(block) { return false }
   @tally.add_certificate(block.certificate, notary)
   @tree.add(block)
@@ -152,6 +184,8 @@ fn Replica.fetch(edit self, missing: BlockId, edit out: List<Action>) {
 
 // Locks, commits and prunes by the highest certificate, once its whole branch is here.
 fn Replica.follow_highest(edit self, notary: Notary, edit out: List<Action>) {
+  proved require @holds_only_valid(notary)
+  claim @holds_only_valid(notary)
   claim if (old self).agrees_with(notary) { @agrees_with(notary) }
   claim @voter.id == old @voter.id
 
@@ -209,6 +243,8 @@ fn Replica.set_timer(edit self, edit out: List<Action>) {
 
 // Answers this round's proposal, once its ancestors are here. The vote goes to the next leader.
 fn Replica.vote(edit self, edit notary: Notary, edit out: List<Action>) {
+  proved require @holds_only_valid(notary)
+  claim @holds_only_valid(notary)
   claim if (old self).agrees_with(old notary) { @agrees_with(notary) }
   claim notary.grew_from(old notary) and notary.has_same_votes_except(@voter.id, old notary)
   claim @voter.id == old @voter.id
@@ -237,6 +273,8 @@ fn cast_vote(edit voter: Voter, block: Block, parent: Block, edit notary: Notary
 
 // A leader extends its highest certificate. It needs that whole branch, to know what's waiting.
 fn Replica.propose(edit self, edit notary: Notary, edit out: List<Action>) {
+  proved require @holds_only_valid(notary)
+  claim @holds_only_valid(notary)
   claim if (old self).agrees_with(old notary) { @agrees_with(notary) }
   claim notary.grew_from(old notary) and notary.has_same_votes_except(@voter.id, old notary)
   claim @voter.id == old @voter.id

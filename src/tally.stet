@@ -11,6 +11,14 @@ pub type Tally {
 pub fn Tally.new() -> Tally { Tally {} }
 
 pub fn Tally.add_certificate(edit self, certificate: Certificate, notary: Notary) {
+  spec is_newer = certificate.block.round > (old @highest).block.round
+  claim @highest
+    == if is_newer and notary.is_valid_certificate(certificate) {
+      certificate
+    } else {
+      old @highest
+    }
+
   if not @is_news(certificate.block) or not notary.verifies(certificate) { return }
   @highest = certificate
   @signers.retain((block, _) => block.round > certificate.block.round)
