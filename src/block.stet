@@ -3,6 +3,10 @@
 pub type Round = Int
 pub type ReplicaId = Int
 
+pub fn next_round(round: Round) -> Round {
+  round.checked_add(1) else panic("the round numbers have run out")
+}
+
 // Something that a client wants done. The model only orders requests, so a number is enough.
 pub data Request { number: Int }
 
@@ -33,3 +37,14 @@ pub fn Block.parent(self) -> BlockId { @certificate.block }
 pub const genesis_id = BlockId { round: 0 }
 pub const genesis_certificate = Certificate { block: genesis_id, signers: [] }
 pub const genesis = Block { id: genesis_id, certificate: genesis_certificate, requests: [] }
+
+// Each block extends the one before it, and the last is `top`.
+pub spec fn is_path(branch: [Block], top: BlockId) -> Bool {
+  (every i in 1..branch.size { branch[i].parent() == branch[i - 1].id })
+    and (branch.size == 0 or branch[branch.size - 1].id == top)
+}
+
+// The block that a branch grows from, where `top` is the branch's end.
+pub spec fn base_of(branch: [Block], top: BlockId) -> BlockId {
+  if branch.size == 0 { top } else { branch[0].parent() }
+}

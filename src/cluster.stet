@@ -14,7 +14,7 @@ pub type Cluster {
 }
   claim @replicas.size == @notary.committee.size and @is_liar.size == @replicas.size
   claim every id, replica in @replicas { replica.voter.id == id }
-  claim every replica in @replicas { replica.holds_only_valid(@notary) }
+  claim every replica in @replicas { replica.is_sound(@notary) }
   // No honest replica has ever voted or committed against the rules.
   claim every id, replica in @replicas { @is_liar[id] or replica.agrees_with(@notary) }
   // Nobody is let off those rules by being called a liar afterward.
@@ -40,7 +40,7 @@ pub fn Cluster.handle(edit self, id: ReplicaId, event: Event) -> List<Action> {
     still_agrees(replica, earlier, @notary)
   }
 
-  prove every replica in @replicas { replica.holds_only_valid(@notary) } by {
+  prove every replica in @replicas { replica.is_sound(@notary) } by {
     still_agrees(replica, earlier, @notary)
   }
 

@@ -1,5 +1,5 @@
 // The commit rule, and the chain of blocks that one replica has committed.
-import ./block { Block, BlockId, Certificate, genesis, genesis_id }
+import ./block { Block, BlockId, Certificate, base_of, genesis, genesis_id, is_path }
 import ./notary { Notary }
 
 pub type Ledger { pub readonly blocks: List<Block> }
@@ -18,6 +18,9 @@ pub fn Ledger.new() -> Ledger { Ledger { blocks: [genesis] } }
 pub fn Ledger.tip(self) -> BlockId { @blocks[@blocks.size - 1].id }
 
 pub fn Ledger.get(self, id: BlockId) -> read Block? {
+  claim if id == @tip() { result is not none }
+  claim if result is some(block) { block.id == id and @blocks.has(block) }
+
   found = try @blocks.get(@blocks.partition_point(block => block.round() < id.round))
   if found.id == id { found } else { none }
 }
@@ -26,6 +29,7 @@ pub fn Ledger.get(self, id: BlockId) -> read Block? {
 // is for the branch's last block, and each block has the one for the block before it.
 pub fn Ledger.commit(edit self, branch: [Block], certificate: Certificate, notary: Notary) -> Size
     fails BadEvidence {
+  claim succeeds == is_good_evidence(old @tip(), branch, certificate, notary)
   claim if succeeds {
     result == decided_count(branch) and @blocks == old @blocks + branch[..result]
   }
@@ -43,7 +47,16 @@ pub fn Ledger.commit(edit self, branch: [Block], certificate: Certificate, notar
   count
 }
 
+// Valid blocks lead from the root up to the block of a valid certificate.
+spec fn is_good_evidence(root: BlockId, branch: [Block], top: Certificate, notary: Notary) -> Bool {
+  is_path(branch, top.block)
+    and base_of(branch, top.block) == root
+    and notary.is_valid_certificate(top)
+    and every block in branch { notary.is_valid_block(block) }
+}
+
 fn is_certified_branch(root: BlockId, branch: [Block], top: Certificate, notary: Notary) -> Bool {
+  claim result == is_good_evidence(root, branch, top, notary)
   claim if result {
     every block in branch { is_genuine_and_certified(block, notary) }
   }

@@ -30,10 +30,14 @@ pub fn Notary.make_block(
   claim every voter in 0..@committee.size { @has_same_votes(voter, old self) }
 
   var id = BlockId { round }
-  while @blocks.has(id) { id.face += 1 }
+  while @blocks.has(id) { id.face = next_face(id.face) }
   made = Block { id, certificate, requests }
   @blocks[id] = made
   made
+}
+
+pub fn next_face(face: Size) -> Size {
+  Size.of(face + 1) else panic("a round's block ids have run out")
 }
 
 pub fn Notary.sign(edit self, vote: Vote) {

@@ -1,12 +1,13 @@
 // Decides which round a replica is in. Progress depends on this, but safety doesn't.
-import ./block { ReplicaId, Round }
+import ./block { ReplicaId, Round, next_round }
 import ./committee { Committee }
 
 pub type Pacemaker {
-  committee: Committee,
+  pub readonly committee: Committee,
   pub readonly round: Round = 0,
   timed_out: List<Round>,  // The latest round that each replica has given up on.
 }
+  claim @timed_out.size == @committee.size
   claim every method { @round >= old @round }
 
 pub fn Pacemaker.new(committee: Committee) -> Pacemaker {
@@ -27,7 +28,7 @@ pub fn Pacemaker.advance(edit self, certified: Round) -> Bool {
 
   // More replicas than may lie have been in this round, so a straggler can skip to it.
   witnessed = @given_up_by(@committee.tolerated() + 1)
-  next = max(finished + 1, witnessed)
+  next = max(next_round(finished), witnessed)
   if next <= @round { return false }
   @round = next
   true

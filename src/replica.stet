@@ -1,10 +1,10 @@
 // The rules that each replica follows. It has no clock or network of its own: it takes an event,
 // and returns what it wants done.
-import ./block { Block, BlockId, ReplicaId, Request, Round, Vote, genesis_id }
+import ./block { Block, BlockId, ReplicaId, Request, Round, Vote, genesis_id, next_round }
 import ./committee { Committee }
 import ./ledger { Ledger, ledger_still_agrees }
 import ./message { Action, Event, Message, Timeout }
-import ./notary { Notary }
+import ./notary { Notary, next_face }
 import ./pacemaker { Pacemaker }
 import ./pool { Pool, log_of }
 import ./tally { Tally }
@@ -54,10 +54,14 @@ pub spec fn Replica.agrees_with(self, notary: Notary) -> Bool {
   @voter.agrees_with(notary) and @ledger.agrees_with(notary)
 }
 
-// Nothing that's forged or malformed has got in. This is true of a liar's replica too.
-pub spec fn Replica.holds_only_valid(self, notary: Notary) -> Bool {
+// It's one of the notary's committee, and nothing that's forged or malformed has got into it. This
+// is true of a liar's replica too.
+pub spec fn Replica.is_sound(self, notary: Notary) -> Bool {
   opaque
-  notary.is_valid_certificate(@tally.highest)
+  notary.committee.has(@voter.id)
+    and @pacemaker.committee == notary.committee
+    and @tally.fits(notary.committee)
+    and notary.is_valid_certificate(@tally.highest)
     and (every id: BlockId {
       if @tree.get(id) is some(block) { notary.is_valid_block(block) }
     })
@@ -72,7 +76,7 @@ pub proof fn still_agrees(replica: Replica, earlier: Notary, later: Notary) {
     replica.agrees_with(later)
   }
 
-  claim if replica.holds_only_valid(earlier) { replica.holds_only_valid(later) }
+  claim if replica.is_sound(earlier) { replica.is_sound(later) }
 
   voter_still_agrees(replica.voter, earlier, later)
   ledger_still_agrees(replica.ledger, earlier, later)
@@ -80,8 +84,12 @@ pub proof fn still_agrees(replica: Replica, earlier: Notary, later: Notary) {
 
 // Takes note of an event, and then applies each rule that has become ready.
 pub fn Replica.handle(edit self, event: Event, edit notary: Notary) -> List<Action> {
-  proved require @holds_only_valid(notary)
-  claim @holds_only_valid(notary)
+  require if event is :message(from, _) { notary.committee.has(from) }
+  proved require @is_sound(notary)
+  claim @is_sound(notary)
+
+  // Nothing that another replica sends can crash it, short of using up the numbers.
+  claim never panics except [next_round, next_face]
 
   // Whatever the event, it keeps to the voting and commit rules, and signs only for itself.
   claim if (old self).agrees_with(old notary) { @agrees_with(notary) }
@@ -116,8 +124,9 @@ fn Replica.receive(
   notary: Notary,
   edit out: List<Action>,
 ) {
-  proved require @holds_only_valid(notary)
-  claim @holds_only_valid(notary)
+  require notary.committee.has(from)
+  proved require @is_sound(notary)
+  claim @is_sound(notary)
 
   match message {
     :proposal(block) => @receive_proposal(from, block, notary)
@@ -132,12 +141,17 @@ fn Replica.receive(
       if not found.is_empty() { out.push(:send(from, :blocks(found))) }
     }
     :blocks(blocks) => for block in blocks {
+      invariant @is_sound(notary)
+
       if @store(block, notary) { out.push(:report(:fetched(block.id))) }
     }
   }
 }
 
 fn Replica.receive_proposal(edit self, from: ReplicaId, block: Block, notary: Notary) {
+  proved require @is_sound(notary)
+  claim @is_sound(notary)
+
   // A bad block, or one that isn't from its round's leader, changes nothing.
   claim identical(self, old self)
     or (notary.is_valid_block(block)
@@ -153,9 +167,12 @@ fn Replica.receive_proposal(edit self, from: ReplicaId, block: Block, notary: No
 
 // Keeps a block and its certificate. Returns false if the block isn't well formed, or isn't new.
 fn Replica.store(edit self, block: Block, notary: Notary) -> Bool {
+  proved require @is_sound(notary)
+  claim @is_sound(notary)
+
   // A bad block changes nothing, and nothing that came earlier can keep a good one out.
   claim notary.is_valid_block(block) or identical(self, old self)
-  claim if (old self).holds_only_valid(notary) and notary.is_valid_block(block) {
+  claim if notary.is_valid_block(block) {
     @tree.get(block.id) == block or block.round() <= @ledger.tip().round
   }
 
@@ -184,8 +201,8 @@ fn Replica.fetch(edit self, missing: BlockId, edit out: List<Action>) {
 
 // Locks, commits and prunes by the highest certificate, once its whole branch is here.
 fn Replica.follow_highest(edit self, notary: Notary, edit out: List<Action>) {
-  proved require @holds_only_valid(notary)
-  claim @holds_only_valid(notary)
+  proved require @is_sound(notary)
+  claim @is_sound(notary)
   claim if (old self).agrees_with(notary) { @agrees_with(notary) }
   claim @voter.id == old @voter.id
 
@@ -243,8 +260,9 @@ fn Replica.set_timer(edit self, edit out: List<Action>) {
 
 // Answers this round's proposal, once its ancestors are here. The vote goes to the next leader.
 fn Replica.vote(edit self, edit notary: Notary, edit out: List<Action>) {
-  proved require @holds_only_valid(notary)
-  claim @holds_only_valid(notary)
+  require @round() >= 1
+  proved require @is_sound(notary)
+  claim @is_sound(notary)
   claim if (old self).agrees_with(old notary) { @agrees_with(notary) }
   claim notary.grew_from(old notary) and notary.has_same_votes_except(@voter.id, old notary)
   claim @voter.id == old @voter.id
@@ -264,17 +282,20 @@ fn Replica.vote(edit self, edit notary: Notary, edit out: List<Action>) {
 }
 
 fn cast_vote(edit voter: Voter, block: Block, parent: Block, edit notary: Notary) -> Action {
+  require notary.committee.has(voter.id) and block.round() >= 1
+
   voter.vote(block, parent, edit notary) catch refusal {
     return :report(:refused(block.id, refusal))
   }
 
-  :send(notary.committee.leader(block.round() + 1), :vote(block.id))
+  :send(notary.committee.leader(next_round(block.round())), :vote(block.id))
 }
 
 // A leader extends its highest certificate. It needs that whole branch, to know what's waiting.
 fn Replica.propose(edit self, edit notary: Notary, edit out: List<Action>) {
-  proved require @holds_only_valid(notary)
-  claim @holds_only_valid(notary)
+  require @round() >= 1
+  proved require @is_sound(notary)
+  claim @is_sound(notary)
   claim if (old self).agrees_with(old notary) { @agrees_with(notary) }
   claim notary.grew_from(old notary) and notary.has_same_votes_except(@voter.id, old notary)
   claim @voter.id == old @voter.id

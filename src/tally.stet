@@ -1,14 +1,21 @@
 // Turns votes into certificates, and keeps the highest certificate that a replica has seen.
 import ./block { BlockId, Certificate, Vote, genesis_certificate }
+import ./committee { Committee }
 import ./notary { Notary }
 
 pub type Tally {
   pub readonly highest: Certificate = genesis_certificate,
   signers: Map<BlockId, List<Bool>> = Map(),
 }
+  claim @highest.block.round >= 0
   claim every method { @highest.block.round >= (old @highest).block.round }
 
 pub fn Tally.new() -> Tally { Tally {} }
+
+// Each certificate that it's collecting has a flag for every replica.
+pub spec fn Tally.fits(self, committee: Committee) -> Bool {
+  every _, flags in @signers { flags.size == committee.size }
+}
 
 pub fn Tally.add_certificate(edit self, certificate: Certificate, notary: Notary) {
   spec is_newer = certificate.block.round > (old @highest).block.round
@@ -26,6 +33,8 @@ pub fn Tally.add_certificate(edit self, certificate: Certificate, notary: Notary
 
 pub fn Tally.add_vote(edit self, vote: Vote, notary: Notary) {
   require notary.committee.has(vote.voter)
+  proved require @fits(notary.committee)
+  claim @fits(notary.committee)
 
   if not @is_news(vote.block) or not notary.is_signed(vote.voter, vote.block) { return }
   edit signers =

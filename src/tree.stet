@@ -1,5 +1,5 @@
 // The blocks that a replica holds above its last commit.
-import ./block { Block, BlockId, genesis_id }
+import ./block { Block, BlockId, base_of, genesis_id, is_path }
 
 // A block may arrive before its ancestors, so not every block is joined to the root yet.
 pub type Tree { pub readonly root: BlockId = genesis_id, blocks: Map<BlockId, Block> = Map() }
@@ -15,16 +15,8 @@ pub fn Tree.new() -> Tree { Tree {} }
 
 pub fn Tree.get(self, id: BlockId) -> read Block? { @blocks.get(id) }
 
-// The block that a branch grows from, where `top` is the branch's end.
-pub spec fn base_of(branch: [Block], top: BlockId) -> BlockId {
-  if branch.size == 0 { top } else { branch[0].parent() }
-}
-
-// These blocks are all here, each extends the one before, and the last is `top`.
 pub spec fn Tree.has_path(self, branch: [Block], top: BlockId) -> Bool {
-  (every block in branch { @get(block.id) == block })
-    and (every i in 1..branch.size { branch[i].parent() == branch[i - 1].id })
-    and (branch.size == 0 or branch[branch.size - 1].id == top)
+  is_path(branch, top) and every block in branch { @get(block.id) == block }
 }
 
 // Returns false if the block is here already, or is too old to matter.

@@ -39,6 +39,8 @@ pub fn Voter.lock_parent_of(edit self, certified: Block) {
 }
 
 pub fn Voter.vote(edit self, block: Block, parent: Block, edit notary: Notary) fails Refusal {
+  require notary.committee.has(@id)
+
   // Each vote is for a later round than the one before.
   claim if succeeds {
     block.round() > (old @last_vote).round and @last_vote == block.id
