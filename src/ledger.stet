@@ -7,6 +7,7 @@ pub type Ledger { pub readonly blocks: List<Block> }
   claim @blocks.size > 0 and @blocks[0].id == genesis_id
   claim every i in 1..@blocks.size { @blocks[i].parent() == @blocks[i - 1].id }
   claim every i in 1..@blocks.size { @blocks[i].round() > @blocks[i - 1].round() }
+  claim every block in @blocks { block.round() >= 0 }
   // A commit is never undone.
   claim every method { (old @blocks).is_prefix_of(@blocks) }
 

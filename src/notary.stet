@@ -3,7 +3,10 @@
 //
 // All replicas share it, but it's no back channel: like real cryptography, it only says whether
 // something that a replica already holds is genuine.
-import ./block { Block, BlockId, Certificate, ReplicaId, Request, Round, Vote, genesis, genesis_id }
+import ./block {
+  Block, BlockId, Certificate, ReplicaId, Request, Round, Vote, base_of, genesis, genesis_id,
+  is_path,
+}
 import ./committee { Committee }
 
 pub type Notary {
@@ -26,6 +29,9 @@ pub fn Notary.make_block(
   take certificate: Certificate,
   take requests: List<Request>,
 ) -> Block {
+  claim result.round() == round
+    and result.certificate == old certificate
+    and result.requests == old requests
   claim @grew_from(old self)
   claim every voter in 0..@committee.size { @has_same_votes(voter, old self) }
 
@@ -101,6 +107,16 @@ pub spec fn Notary.parent_of(self, id: BlockId) -> BlockId {
 
 pub spec fn Notary.grandparent_of(self, id: BlockId) -> BlockId { @parent_of(@parent_of(id)) }
 
+// The request is in the block `top`, or in one of its ancestors.
+pub spec fn Notary.carries(self, top: BlockId, request: Request) -> Bool {
+  decreases max(top.round, 0)
+
+  if top.round <= 0 { return false }
+  block = @block_of(top) else return false
+  block.requests.has(request)
+    or (block.parent().round < top.round and @carries(block.parent(), request))
+}
+
 pub spec fn Notary.has_voted(self, voter: Int, block: BlockId) -> Bool {
   0 <= voter < @votes.size and @votes[voter].has(block)
 }
@@ -160,4 +176,22 @@ pub spec fn Notary.has_same_votes(self, voter: Int, earlier: Notary) -> Bool {
 
 pub spec fn Notary.has_same_votes_except(self, signer: Int, earlier: Notary) -> Bool {
   every voter in 0..@committee.size { voter == signer or @has_same_votes(voter, earlier) }
+}
+
+// A branch that a replica has put together carries what the real one does.
+pub proof fn path_carries(notary: Notary, branch: [Block], top: BlockId) {
+  require is_path(branch, top)
+  require every block in branch {
+    notary.block_of(block.id) == block and block.round() > max(block.parent().round, 0)
+  }
+
+  claim every request: Request {
+    notary.carries(top, request)
+      == (notary.carries(base_of(branch, top), request)
+        or any block in branch { block.requests.has(request) })
+  }
+
+  if branch.last() is some(last) {
+    path_carries(notary, branch[..branch.size - 1], last.parent())
+  }
 }

@@ -1,10 +1,10 @@
 // The rules that each replica follows. It has no clock or network of its own: it takes an event,
 // and returns what it wants done.
-import ./block { Block, BlockId, ReplicaId, Request, Round, Vote, genesis_id, next_round }
+import ./block { Block, BlockId, ReplicaId, Request, Round, Vote, base_of, genesis_id, next_round }
 import ./committee { Committee }
 import ./ledger { Ledger, ledger_still_agrees }
 import ./message { Action, Event, Message, Timeout }
-import ./notary { Notary, next_face }
+import ./notary { Notary, next_face, path_carries }
 import ./pacemaker { Pacemaker }
 import ./pool { Pool, log_of }
 import ./tally { Tally }
@@ -44,6 +44,11 @@ pub fn Replica.round(self) -> Round { @pacemaker.round }
 // The requests that are neither committed nor on the branch of its highest certificate. A branch
 // that a commit has ruled out holds no request back, however high its certificate is.
 pub fn Replica.waiting(self) -> List<Request> {
+  claim every request in result { @pool.pending.has(request) }
+  claim if @tree.ancestry(@tally.highest.block) is :abandoned {
+    every request in @pool.pending { result.has(request) }
+  }
+
   top = @tally.highest.block
   @pool.waiting(if @tree.ancestry(top) is :abandoned { [] } else { @tree.branch(top) })
 }
@@ -82,6 +87,49 @@ pub proof fn still_agrees(replica: Replica, earlier: Notary, later: Notary) {
   ledger_still_agrees(replica.ledger, earlier, later)
 }
 
+// The request is pending, and neither the block of the highest certificate nor any ancestor has it.
+// This goes by the real ancestors, and not by what the tree has of them.
+pub spec fn Replica.should_wait(self, request: Request, notary: Notary) -> Bool {
+  @pool.pending.has(request) and not notary.carries(@tally.highest.block, request)
+}
+
+// A request waits as soon as the replica has left every branch that has it. No other request does,
+// once the replica holds the whole branch that it follows.
+pub proof fn abandoned_requests_wait(replica: Replica, notary: Notary, request: Request) {
+  require replica.is_sound(notary) and replica.agrees_with(notary)
+  claim if replica.should_wait(request, notary) { replica.waiting().has(request) }
+  claim if replica.tree.ancestry(replica.tally.highest.block) is :rooted(_) {
+    replica.waiting().has(request) == replica.should_wait(request, notary)
+  }
+
+  top = replica.tally.highest.block
+  path_carries(notary, replica.tree.branch(top), top)
+  if replica.tree.ancestry(top) is :rooted(branch) { branch_is_enough(replica, notary, branch) }
+}
+
+// What's below the root has been executed, so only the branch above it can hold a request back.
+proof fn branch_is_enough(replica: Replica, notary: Notary, branch: [Block]) {
+  require replica.is_sound(notary) and replica.ledger.agrees_with(notary)
+
+  spec top = replica.tally.highest.block
+
+  require replica.tree.has_path(branch, top) and base_of(branch, top) == replica.tree.root
+
+  claim every request in replica.pool.pending {
+    notary.carries(top, request) == any block in branch { block.requests.has(request) }
+  }
+
+  path_carries(notary, branch, top)
+  path_carries(notary, replica.ledger.blocks[1..], replica.ledger.tip())
+}
+
+// The block extends the highest certificate in the current round, with just the requests that wait.
+pub spec fn Replica.should_propose(self, block: Block, notary: Notary) -> Bool {
+  block.round() == @round()
+    and block.certificate == @tally.highest
+    and every request: Request { block.requests.has(request) == @should_wait(request, notary) }
+}
+
 // Takes note of an event, and then applies each rule that has become ready.
 pub fn Replica.handle(edit self, event: Event, edit notary: Notary) -> List<Action> {
   require if event is :message(from, _) { notary.committee.has(from) }
@@ -96,6 +144,11 @@ pub fn Replica.handle(edit self, event: Event, edit notary: Notary) -> List<Acti
   claim notary.grew_from(old notary) and notary.has_same_votes_except(@voter.id, old notary)
   claim @voter.id == old @voter.id
   claim if event is :request(request) { @pool.pending.has(request) or @pool.executed.has(request) }
+  claim every action in result {
+    if action is :broadcast(:proposal(block)) and (old self).agrees_with(old notary) {
+      @should_propose(block, notary)
+    }
+  }
 
   var out = List<Action>()
   match event {
@@ -113,6 +166,7 @@ pub fn Replica.handle(edit self, event: Event, edit notary: Notary) -> List<Acti
   @follow_highest(notary, edit out)
   @vote(edit notary, edit out)
   if @voter.lock != earlier_lock { out.push(:report(:locked(@voter.lock))) }
+  prove every action in out { action is not :broadcast(:proposal(_)) }
   @propose(edit notary, edit out)
   out
 }
@@ -299,11 +353,18 @@ fn Replica.propose(edit self, edit notary: Notary, edit out: List<Action>) {
   claim if (old self).agrees_with(old notary) { @agrees_with(notary) }
   claim notary.grew_from(old notary) and notary.has_same_votes_except(@voter.id, old notary)
   claim @voter.id == old @voter.id
+  claim out == old out
+    or (out.last() is some(:broadcast(:proposal(proposed)))
+      and out[..out.size - 1] == old out
+      and if (old self).agrees_with(old notary) { @should_propose(proposed, notary) })
 
   round = @round()
   if notary.committee.leader(round) != @voter.id or @last_proposed == round { return }
   :rooted(branch) = @tree.ancestry(@tally.highest.block) else return
   @last_proposed = round
   block = notary.make_block(round, @tally.highest, @pool.waiting(branch))
+  prove if (old self).agrees_with(old notary) { @agrees_with(notary) }
+  proof if @ledger.agrees_with(notary) { branch_is_enough(self, notary, branch) }
+
   out.push(:broadcast(:proposal(block)))
 }
