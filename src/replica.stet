@@ -130,6 +130,18 @@ pub spec fn Replica.should_propose(self, block: Block, notary: Notary) -> Bool {
     and every request: Request { block.requests.has(request) == @should_wait(request, notary) }
 }
 
+// Each vote that it has signed since `earlier` is in its current round, and is either for a child
+// of `lock` or for a block with a newer certificate.
+pub spec fn Replica.has_voted_under(self, lock: BlockId, earlier: Notary, notary: Notary) -> Bool {
+  every block: BlockId {
+    if notary.has_voted(@voter.id, block) and not earlier.has_voted(@voter.id, block) {
+      block.round == @round()
+        and notary.knows(block)
+        and (notary.parent_of(block) == lock or notary.parent_of(block).round > lock.round)
+    }
+  }
+}
+
 // Takes note of an event, and then applies each rule that has become ready.
 pub fn Replica.handle(edit self, event: Event, edit notary: Notary) -> List<Action> {
   require if event is :message(from, _) { notary.committee.has(from) }
@@ -143,7 +155,14 @@ pub fn Replica.handle(edit self, event: Event, edit notary: Notary) -> List<Acti
   claim if (old self).agrees_with(old notary) { @agrees_with(notary) }
   claim notary.grew_from(old notary) and notary.has_same_votes_except(@voter.id, old notary)
   claim @voter.id == old @voter.id
+  claim @has_voted_under(old @voter.lock, old notary, notary)
+
+  // It takes every client's request, and never adopts one from a block.
   claim if event is :request(request) { @pool.pending.has(request) or @pool.executed.has(request) }
+  claim every request in @pool.pending {
+    (old @pool.pending).has(request) or event == :request(request)
+  }
+
   claim every action in result {
     if action is :broadcast(:proposal(block)) and (old self).agrees_with(old notary) {
       @should_propose(block, notary)
@@ -206,11 +225,15 @@ fn Replica.receive_proposal(edit self, from: ReplicaId, block: Block, notary: No
   proved require @is_sound(notary)
   claim @is_sound(notary)
 
-  // A bad block, or one that isn't from its round's leader, changes nothing.
-  claim identical(self, old self)
-    or (notary.is_valid_block(block)
-      and block.round() >= 1
-      and from == notary.committee.leader(block.round()))
+  spec is_good = notary.is_valid_block(block)
+    and block.round() >= 1
+    and from == notary.committee.leader(block.round())
+  claim is_good or identical(self, old self)
+
+  // The first good proposal for a round that hasn't passed is the one that it will answer.
+  claim if is_good and block.round() >= @round() {
+    @proposals.get(block.round()) == ((old @proposals).get(block.round()) else block)
+  }
 
   round = block.round()
   if round < 1 or from != notary.committee.leader(round) { return }
@@ -259,6 +282,7 @@ fn Replica.follow_highest(edit self, notary: Notary, edit out: List<Action>) {
   claim @is_sound(notary)
   claim if (old self).agrees_with(notary) { @agrees_with(notary) }
   claim @voter.id == old @voter.id
+  claim every request in @pool.pending { (old @pool.pending).has(request) }
 
   top = @tally.highest.block
   if top == @followed { return }
@@ -284,6 +308,8 @@ fn Replica.commit(edit self, branch: [Block], notary: Notary, edit out: List<Act
     invariant every request in old @pool.pending {
       @pool.pending.has(request) or @pool.executed.has(request)
     }
+
+    invariant every request in @pool.pending { (old @pool.pending).has(request) }
 
     @pool.execute(block)
     out.push(:report(:committed(block)))
@@ -320,6 +346,7 @@ fn Replica.vote(edit self, edit notary: Notary, edit out: List<Action>) {
   claim if (old self).agrees_with(old notary) { @agrees_with(notary) }
   claim notary.grew_from(old notary) and notary.has_same_votes_except(@voter.id, old notary)
   claim @voter.id == old @voter.id
+  claim @has_voted_under(old @voter.lock, old notary, notary)
 
   round = @round()
   block = @proposals.get(round) else return
