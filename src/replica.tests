@@ -43,6 +43,20 @@ test "a replica fetches missing ancestors, asks again, and then locks, commits a
   expect bench.handle(:message(2, :fetch(branch[3].id, 2))) == [:send(2, :blocks(branch[2..]))]
 }
 
+test "a proposal off the highest certificate's branch has its ancestors fetched too" {
+  var bench = Bench()
+  branch = grow(edit bench.notary, [1, 2, 3, 5, 6])
+  _ = bench.handle(:message(1, :blocks(branch)))
+  expect bench.replica.round() == 6 and bench.replica.ledger.tip() == branch[0].id
+
+  // It asks only for what's above its last commit.
+  unseen = extend(edit bench.notary, branch[2], 4)
+  first = extend(edit bench.notary, unseen, 6)
+  expect bench.offer(first) == [:broadcast(:fetch(unseen.id, 1))]
+  expect bench.offer(branch[4]) == []
+  expect bench.handle(:message(2, :blocks([unseen]))).has(:send(2, :vote(first.id)))
+}
+
 test "votes that are repeated in timeouts make a certificate" {
   var bench = Bench()
   block = extend(edit bench.notary, genesis, 1)

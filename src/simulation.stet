@@ -36,12 +36,17 @@ type Simulation {
 
 // Returns the replicas as they are at the end. The same script always gives the same run.
 pub fn run(script: Script, observe: fn(Duration, Observation)) -> Cluster {
+  var simulation = Simulation.start(script)
+  while simulation.timeline.next() is some(delivery) { simulation.deliver(delivery, observe) }
+  simulation.cluster
+}
+
+fn Simulation.start(script: Script) -> Simulation {
   cluster = Cluster(script.committee, script.liars())
   var simulation = Simulation { script, cluster, rng: random.new(script.seed) }
   simulation.send_requests_after(0)
   simulation.tell_everyone(:start)
-  while simulation.timeline.next() is some(delivery) { simulation.deliver(delivery, observe) }
-  simulation.cluster
+  simulation
 }
 
 fn Simulation.deliver(edit self, delivery: Delivery, observe: fn(Duration, Observation)) {

@@ -1,6 +1,7 @@
-import ./block { BlockId }
+import ./block { Block, BlockId, Certificate, Vote }
 import ./committee { Committee }
 import ./fixtures { four, requests }
+import ./message { Timeout }
 import ./script { Conduct, Cut, Span }
 
 data Outcome { cluster: Cluster, seen: List<Observation> }
@@ -181,4 +182,64 @@ test "requests keep committing while fewer than a third are faulty" (
 
   // Each turn of the leaders has three honest ones in a row, and the last three rounds are open.
   for id in outcome.cluster.honest() { expect outcome.executed(id).size >= 30 - 3 - (size - 1) }
+}
+
+// What a liar might send to get in the way of a genuine proposal, beyond what a script can ask for.
+type Heckle =
+  | altered_proposal
+  | altered_supply
+  | rival_proposal
+  | rival_supply
+  | rival_vote
+  | distant_proposal
+  | distant_timeout
+  | greedy_fetch
+
+const heckler = 3
+
+fn heckle(kind: Heckle, genuine: Block, edit cluster: Cluster) -> Message {
+  altered = Block { ..genuine, requests: requests([99]) }
+  rival = cluster.forge_block(genuine.round(), genuine.certificate, [])
+  cluster.sign_as_liar(Vote { voter: heckler, block: rival.id })
+
+  // The heckler's turn.
+  distant = cluster.forge_block(Int.max_value() - 3, genuine.certificate, [])
+  match kind {
+    :altered_proposal => :proposal(altered)
+    :altered_supply => :blocks([altered])
+    :rival_proposal => :proposal(rival)
+    :rival_supply => :blocks([rival, distant])
+    :rival_vote => :vote(rival.id)
+    :distant_proposal => :proposal(distant)
+    :distant_timeout => {
+      highest = Certificate { ..genuine.certificate, block: distant.id }
+      :timeout(Timeout { round: Int.max_value(), highest, last_vote: distant.id })
+    }
+    :greedy_fetch => :fetch(genuine.parent(), Int.min_value())
+  }
+}
+
+test "commits keep coming while a liar gets in just ahead of every proposal" (
+  heckles: [Heckle; 3],
+  seed: Int,
+) {
+  script = Script { ..with_leaders(4, 19, [(4, :two_faced)]), seed }
+  var simulation = Simulation.start(script), seen = List<Observation>()
+  while simulation.timeline.next() is some(delivery) {
+    if delivery.event is :message(_, :proposal(genuine)) {
+      for kind in heckles {
+        event = Frozen.of(Event.message(heckler, heckle(kind, genuine, edit simulation.cluster)))
+        simulation.deliver(
+          Delivery { ..delivery, event },
+          (_, observation) => seen.push(observation),
+        )
+      }
+    }
+
+    simulation.deliver(delivery, (_, observation) => seen.push(observation))
+  }
+
+  outcome = Outcome { cluster: simulation.cluster, seen }
+  outcome.check_rules(script)
+  for id in outcome.cluster.honest() { expect outcome.executed(id).size >= 13 }
 }
