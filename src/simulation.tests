@@ -52,6 +52,36 @@ test "a run ends even if every message is lost" {
   expect outcome.chain(0) == ""
 }
 
+// How long each message takes that arrives, of 1,000 from one replica to another.
+fn delays(loss: Percent, late: Percent) -> List<Duration> {
+  script = Script { committee: four, rounds: 1, loss, late }
+  var simulation = Simulation { script, cluster: Cluster(four, []), rng: random.new(1) }
+  for _ in 0..1000 { simulation.carry(0, 1, Frozen.of(Event.start)) }
+  var taken = List<Duration>()
+  while simulation.timeline.next() is some(delivery) { taken.push(delivery.at) }
+  taken
+}
+
+test "a message takes 6 to 10 ms, or up to 300 ms if it's late, unless it's lost" {
+  timely = delays(0, 0)
+  expect timely.size == 1000 and timely.first() == 6ms and timely.last() == 10ms
+  late = delays(0, 100)
+  expect late.size == 1000 and late.first() == 6ms and late.last() == 300ms
+  expect 650 < delays(30, 0).size < 750
+  expect 250 < delays(0, 30).count(delay => delay > 10ms) < 350
+}
+
+test "a replica times out every 100 ms, and its round is stuck after a second" {
+  var timeouts = List<Int>(), stuck = List<Int>()
+  _ = run(Script { committee: four, rounds: 1, loss: 100 }, (at, observation) => {
+    if observation is :acted(0, :broadcast(:timeout(_))) { timeouts.push(at.ms()) }
+    if observation is :stuck(_) { stuck.push(at.ms()) }
+  })
+
+  expect timeouts == List.filled_by(11, i => 100 * (i + 1))
+  expect stuck is [ms] and 1000 < ms <= 1010
+}
+
 test "the seed decides the run" {
   script = Script { committee: four, rounds: 8, loss: 20, late: 20 }
   expect play(script).seen == play(script).seen
@@ -65,6 +95,16 @@ fn with_leaders(size: Int, rounds: Int, misconduct: [(Round, Conduct)]) -> Scrip
 test "a silent leader costs only its own round" {
   outcome = play(with_leaders(4, 12, [(4, :silent), (8, :silent)]))
   expect outcome.chain(1) == "b1 b2 b3 b5 b6 b7 b9"
+}
+
+test "a silent leader sends nothing until it leaves its round" {
+  var round = 0, spoke_in = Set<Round>()
+  for seen in play(with_leaders(4, 4, [(2, :silent)])).seen {
+    if seen is :acted(1, :report(:entered(entered))) { round = entered }
+    if seen is :acted(1, :send(_, _) | :broadcast(_)) { spoke_in.add(round) }
+  }
+
+  expect spoke_in.keys() == [1, 3, 4]
 }
 
 test "nothing commits while every third leader is silent" {
