@@ -2,11 +2,35 @@ import ./committee { Committee }
 import ./script { Conduct }
 import ./simulation
 
-fn drawing(size: Int, rounds: Int, misconduct: [(Round, Conduct)]) -> Text {
-  script = Script { committee: Committee { size }, rounds, misconduct: Map.of_pairs(misconduct) }
+fn drawing(size: Int, rounds: Int, misconduct: [(Round, Conduct)], seed: Int = 1) -> Text {
+  script = Script {
+    committee: Committee { size },
+    rounds,
+    misconduct: Map.of_pairs(misconduct),
+    seed,
+  }
+
   var chronicle = Chronicle {}
   cluster = simulation.run(script, (_, observation) => chronicle.record(observation))
   draw(script, cluster, chronicle)
+}
+
+fn two_faced(rounds: [Round]) -> List<(Round, Conduct)> {
+  rounds.map(round => (round, Conduct.two_faced))
+}
+
+// Each block's mark and name, from top to bottom.
+fn marks(drawn: Str) -> Text {
+  var found = List<Text>()
+  for line in drawn.lines() {
+    words = line.words().list()
+    name = words.first_where(word => word.starts_with("b")) else continue
+    for fate in Fate.all {
+      if line.contains("{fate.mark} ") { found.push("{fate.mark}{name}") }
+    }
+  }
+
+  found.join(" ")
 }
 
 test "the picture shows a fork, its locks and commits, and where its requests went" {
@@ -40,7 +64,39 @@ test "the picture says who refused a block" {
 }
 
 test "the picture reports a conflict" {
-  drawn = drawing(6, 4, [1, 2, 3, 4].map(round => (round, Conduct.two_faced)))
+  drawn = drawing(6, 4, two_faced([1, 2, 3, 4]))
   expect drawn.contains("4 of 6 lied, which is a third or more.")
   expect drawn.ends_with("CONFLICT: E and F have committed different chains.")
+}
+
+test "exactly a third isn't fewer than a third" {
+  expect drawing(6, 2, two_faced([1, 2])).contains("2 of 6 lied, which is a third or more.")
+  expect drawing(7, 2, two_faced([1, 2])).contains("2 of 7 lied, which is fewer than a third.")
+}
+
+test "a block is marked as certified with a quorum of votes, and not with one less" {
+  expect marks(drawing(4, 3, two_faced([3]))) == "■b0 ■b1 ●b2 ○b3 ●b3'"
+}
+
+test "a block that only a liar has committed isn't marked as committed" {
+  drawn = drawing(4, 4, two_faced([1]))
+  expect drawn.contains("A (liar)  b3    b2 ")
+  expect marks(drawn) == "■b0 ✕b1 ■b1' ●b2 ●b3 ●b4"
+}
+
+test "a commit abandons a whole branch, even a certified one, and its requests move" {
+  drawn = drawing(4, 4, two_faced([1, 2, 3]))
+  expect marks(drawn) == "■b0 ■b1 ✕b1' ✕b2 ●b2' ●b3 ✕b3' ●b4"
+  expect drawn.contains("r1 moved to b1  r2 moved to b3\n")
+}
+
+test "a request that no live block has taken up is shown as waiting again" {
+  expect drawing(4, 3, two_faced([1, 2, 3]), seed: 5).contains("r3 waiting again\n")
+}
+
+test "a replica counts requests as waiting while the highest certificate is on a ruled-out branch" {
+  drawn = drawing(6, 5, two_faced([1, 2, 3, 4]))
+
+  // F has committed b1', which rules out b4'. It has executed none of the five, and all five wait.
+  expect drawn.contains("F         b2    b1'         6         0        5 ")
 }
