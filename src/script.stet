@@ -65,10 +65,22 @@ pub fn Script.separates(self, a: ReplicaId, b: ReplicaId, round: Round) -> Bool 
 
 pub fn Script.conduct(self, round: Round) -> Conduct { @misconduct.get(round) else :honest }
 
+spec fn Script.has_lie(self, round: Round, liar: ReplicaId) -> Bool {
+  @conduct(round).is_lie and (round - 1) % @committee.size == liar
+}
+
 // One lie makes a replica a liar for the whole run.
 pub fn Script.liars(self) -> List<ReplicaId> {
+  claim every id: ReplicaId {
+    result.has(id) == any round, _ in @misconduct { @has_lie(round, id) }
+  }
+
   var liars = Set<ReplicaId>()
   for round, conduct in @misconduct {
+    invariant every id: ReplicaId {
+      liars.has(id) == any done, _ in @misconduct { not _rest.has(done) and @has_lie(done, id) }
+    }
+
     if conduct.is_lie { liars.add(@committee.leader(round)) }
   }
 
