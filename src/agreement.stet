@@ -44,7 +44,7 @@ pub proof fn honest_logs_never_differ(cluster: Cluster, a: Size, b: Size) {
 
   honest_chains_never_conflict(cluster, a, b)
   log_grows_with_chain(ours.ledger.blocks, theirs.ledger.blocks)
-  log_grows_with_chain(theirs.ledger.blocks, ours.ledger.blocks)
+  log_grows_with_chain(theirs.ledger.blocks, ours.ledger.blocks)  // Either may be the shorter.
 }
 
 // However many others lie, an honest replica has never signed two blocks of one round.
@@ -118,15 +118,7 @@ proof fn same_below(notary: Notary, ours: Ledger, theirs: Ledger, i: Size, j: Si
   claim i == j and every k in 0..=i { ours.blocks[k] == theirs.blocks[k] }
   decreases i
 
-  rounds_are_positive(ours, i)
   if i > 0 { same_below(notary, ours, theirs, i - 1, j - 1) }
-}
-
-proof fn rounds_are_positive(chain: Ledger, height: Size) {
-  require height < chain.blocks.size
-  claim chain.blocks[height].round() >= height
-
-  if height > 0 { rounds_are_positive(chain, height - 1) }
 }
 
 proof fn earlier_is_prefix(notary: Notary, is_liar: [Bool], earlier: Ledger, later: Ledger) {

@@ -40,9 +40,7 @@ pub fn Cluster.handle(edit self, id: ReplicaId, event: Event) -> List<Action> {
     still_agrees(replica, earlier, @notary)
   }
 
-  prove every replica in @replicas { replica.is_sound(@notary) } by {
-    still_agrees(replica, earlier, @notary)
-  }
+  prove every replica in @replicas { replica.is_sound(@notary) }
 
   actions
 }

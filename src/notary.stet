@@ -77,9 +77,6 @@ pub fn Notary.verifies(self, certificate: Certificate) -> Bool {
   if certificate.signers.size != @committee.size { return false }
   var signatures = 0
   for voter, is_named in certificate.signers {
-    invariant signatures == @signatures_in(certificate, voter)
-    invariant signatures <= @votes_for(certificate.block, voter)
-
     if is_named and @is_signed(voter, certificate.block) { signatures += 1 }
   }
 

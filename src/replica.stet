@@ -129,8 +129,6 @@ fn Replica.receive(
       if not found.is_empty() { out.push(:send(from, :blocks(found))) }
     }
     :blocks(blocks) => for block in blocks {
-      invariant @is_sound(notary)
-
       if @store(block, notary) { out.push(:report(:fetched(block.id))) }
     }
   }
@@ -219,6 +217,7 @@ fn Replica.commit(edit self, branch: [Block], notary: Notary, edit out: List<Act
 
   if count == 0 { return }
   for at, block in branch[..count] {
+    // The log catches up with the ledger, a block at a time.
     invariant @pool.executed.keys() == log_of(old @ledger.blocks + branch[..at])
     invariant every request in old @pool.pending {
       @pool.pending.has(request) or @pool.executed.has(request)
