@@ -12,11 +12,14 @@
 4. A block is committed only when it, or a descendant, is the first of three certified blocks in consecutive rounds. A commit is never undone.
 5. No request is lost or carried out twice. One on an abandoned branch goes back to waiting.
 6. With fewer than a third of the replicas silent or lying, and a timely network, commits keep coming, and a replica that fell behind catches up.
+7. A forged or malformed block, proposed or supplied, neither makes a replica panic nor keeps it from the genuine block.
+8. The verdict and the exit code report a conflict exactly when two honest replicas' committed chains have forked, however many lie. One that's only behind isn't in conflict.
 
 ## Other rules that a user would notice
 - A quorum is more than two thirds, so with three replicas or fewer it's all of them.
 - A replica locks a certified block's parent, whether or not it goes on to vote. It votes only in its current round, and only once it holds the block's ancestors.
 - Clients send each request to every replica, and a leader takes all that are waiting. A replica doesn't adopt a request that it has only seen in a block.
+- If a replica's highest certificate is on a branch that its own commit has ruled out, which takes a third or more lying, all of its pending requests wait. It proposes nothing until a newer certificate is on its own branch.
 - A silent leader sends nothing while it's in its round, and isn't counted as a liar. One two-faced or stale round makes a replica a liar for the whole run.
 - A two-faced leader shows its real block to the first half of the honest replicas, rounded down, and an empty one, such as b4', to the rest. If the leader before had both faces certified, it extends both.
 - A stale leader proposes an empty block two certificates back. Every liar votes for every two-faced or stale block.

@@ -54,19 +54,35 @@ C showed b3 to one replica and b3' to the others. b3' was certified, so A fetche
 | voter.stet, ledger.stet | The voting rules and the commit rule, which safety rests on. |
 | tree.stet, pool.stet, tally.stet, pacemaker.stet | Pruning, waiting requests, making certificates, and changing rounds. |
 | committee.stet, notary.stet | Quorums and leaders, and ideal hashes and signatures. |
-| cluster.stet, agreement.stet | All the replicas together, and the proof that they agree. |
+| cluster.stet, agreement.stet | All the replicas together, the verdict, and the proof that they agree. |
+| replica_proofs.stet | The terms that a replica's claims use, and the proof that abandoned requests wait. |
 | script.stet, simulation.stet, adversary.stet | The faults, the network and the scripted liars. |
 
 ## What's proved
 
 These hold of the code that runs, for any number of replicas, whatever messages arrive in whatever order, and whatever the liars sign. They assume ideal cryptography, and replicas that never forget their state.
 
-- With fewer than a third lying, honest replicas' committed chains never conflict: one always begins the other.
+**Agreement**
+- With fewer than a third lying, honest replicas' committed chains never conflict: one always begins the other. So do their lists of executed requests.
+- However many lie, the comparison behind the verdict finds a conflict exactly when two honest replicas' chains have forked, at any height, and it names two that have. Turning that into the last line and the exit code is only tested.
+
+**Votes and commits**
 - An honest replica never signs two blocks of one round.
-- The voting rule accepts only a child of the locked block, or a block whose certificate is newer than the lock. It only moves a lock forward.
-- An honest replica's committed chain is made of certified blocks, and ends at genesis or at the first of three certified blocks in consecutive rounds. The commit rule only adds to that chain. That the evidence for a commit is genuine is checked on every call.
-- A replica's pool never drops a pending request without executing it, and an executed one is never pending again. The requests that wait, for a given branch, are exactly the pending ones that aren't on it. Choosing that branch, and executing just the committed blocks, are only tested.
+- It votes only in its current round, and only for a child of its locked block or a block whose certificate is newer than its lock. Its lock only moves forward.
+- Its committed chain is made of certified blocks, and ends at genesis or at the first of three certified blocks in consecutive rounds. It never undoes a commit.
+
+**Requests**
+- A replica has executed exactly the requests in its committed blocks, once each and in their order.
+- A client's request stays pending until it's executed, and nothing else makes a request pending.
+- At an honest replica, a pending request waits unless the block of its highest certificate, or a real ancestor of that block, has it. Once it holds that whole branch, no other request waits. If the blocks that it holds show that its last commit rules the branch out, every pending request waits. That it notices each newer certificate in a message is only tested.
+- An honest leader's proposal extends its highest certificate, and has exactly the pending requests that aren't on that branch. Their order is only tested.
+
+**Bad messages**
+- A forged or malformed block, proposed or supplied, never gets into a replica's tree or among the proposals that it will answer, so it can't take the genuine block's place. Nor does a false certificate become its highest. That the genuine block then gets its vote is only tested.
+- No event makes a replica panic, unless the round numbers or one round's block ids run out. That a message's sender is one of the replicas is checked on every call. This doesn't cover running out of memory.
 
 ## What's only tested
 
-The proofs don't say that anything ever commits, or that nothing panics. Tests with generated scripts check that commits keep coming with fewer than a third faulty, that everyone catches up once faults end, and that no request is lost or committed twice. Fetching, pruning, the scripted liars, the options and the drawing are tested too. The verdict under the drawing comes from comparing that run's chains.
+The proofs don't say that anything is ever proposed or committed, or that a run ends. Tests with generated scripts check that commits keep coming with fewer than a third faulty, that everyone catches up once faults end, and that no request is committed twice. They try the scripted liars and one that sends junk ahead of every proposal, and not every way to lie.
+
+Fetching, which blocks are pruned, the network, the scripted liars, the options and the drawing are tested too. Code outside a replica isn't proved never to panic. That a stuck round ends within another second is checked on every run.
