@@ -107,6 +107,27 @@ test "a silent leader sends nothing until it leaves its round" {
   expect spoke_in.keys() == [1, 3, 4]
 }
 
+// What leaders sent while they were in a round that they were to be silent in. A stuck round lets
+// them speak until it ends.
+fn Outcome.broken_silences(self, script: Script) -> List<Observation> {
+  var rounds = List.filled(script.committee.size, 0), stuck = 0, broken = List<Observation>()
+  for seen in @seen {
+    if seen is :stuck(round) { stuck = round }
+    if seen is :acted(id, :report(:entered(round))) { rounds[id] = round }
+    :acted(sender, :send(_, _) | :broadcast(_)) = seen else continue
+    own = rounds[sender]
+    is_silent = script.conduct(own) == :silent and script.committee.leader(own) == sender
+    if is_silent and rounds.max() != stuck { broken.push(seen) }
+  }
+
+  broken
+}
+
+test "a liar that's silent in its round sends no votes for the next liar's blocks" {
+  script = with_leaders(7, 9, [(1, :two_faced), (8, :silent), (9, :two_faced)])
+  expect play(Script { ..script, seed: each(1..=5) }).broken_silences(script) == []
+}
+
 test "nothing commits while every third leader is silent" {
   outcome = play(with_leaders(4, 11, [(3, :silent), (6, :silent), (9, :silent)]))
   expect outcome.chain(each(0..4)) == ""
