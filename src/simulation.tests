@@ -225,6 +225,17 @@ test "soon after a storm, everyone has committed all of its requests" (storm: St
   for id in outcome.cluster.honest() { expect outcome.executed(id).size >= stormy_rounds }
 }
 
+test "a silent leader sends nothing, whatever the other leaders and the network do" (
+  size: Seats,
+  leaders: [Conduct; stormy_rounds],
+  late: Percent,
+  seed: Int,
+) {
+  var script = Script { ..with_leaders(size, stormy_rounds, []), late, seed }
+  for at, conduct in leaders { script.misconduct[at + 1] = conduct }
+  expect play(script).broken_silences(script) == []
+}
+
 test "requests keep committing while fewer than a third are faulty" (
   size: Seats,
   faulty: [u8; 3],
