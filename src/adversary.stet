@@ -26,8 +26,8 @@ pub fn Adversary.rewrite(
     :broadcast(:proposal(block)) => match script.conduct(block.round()) {
       :honest => [deed]
       :silent => []
-      :two_faced => @show_two_faces(deed.actor, block, edit cluster)
-      :stale => propose_stale(deed.actor, block, edit cluster)
+      :two_faced => @show_two_faces(deed.actor, block, script, edit cluster)
+      :stale => propose_stale(deed.actor, block, script, edit cluster)
     }
 
     // The liars voted for their own blocks when they made them, whatever the honest rules say.
@@ -43,6 +43,7 @@ fn Adversary.show_two_faces(
   edit self,
   leader: ReplicaId,
   real: Block,
+  script: Script,
   edit cluster: Cluster,
 ) -> List<Deed> {
   var certificate = real.certificate, is_real_in_front = true
@@ -63,12 +64,17 @@ fn Adversary.show_two_faces(
   half = honest.size / 2
   show(leader, front, honest[..half] + [leader])
     + show(leader, back, honest[half..] + cluster.liars())
-    + endorse(front.id, edit cluster)
-    + endorse(back.id, edit cluster)
+    + endorse(front.id, script, edit cluster)
+    + endorse(back.id, script, edit cluster)
 }
 
 // Proposes an empty block that would throw away the last two certified ones.
-fn propose_stale(leader: ReplicaId, real: Block, edit cluster: Cluster) -> List<Deed> {
+fn propose_stale(
+  leader: ReplicaId,
+  real: Block,
+  script: Script,
+  edit cluster: Cluster,
+) -> List<Deed> {
   var certificate = real.certificate
   for _ in 0..2 {
     skipped = cluster.replicas[leader].block(certificate.block)
@@ -77,17 +83,17 @@ fn propose_stale(leader: ReplicaId, real: Block, edit cluster: Cluster) -> List<
   }
 
   stale = cluster.forge_block(real.round(), certificate, [])
-  show(leader, stale, cluster.notary.committee.ids()) + endorse(stale.id, edit cluster)
+  show(leader, stale, cluster.notary.committee.ids()) + endorse(stale.id, script, edit cluster)
 }
 
 fn show(leader: ReplicaId, block: Block, audience: [ReplicaId]) -> List<Deed> {
   audience.map(to => Deed { actor: leader, action: :send(to, :proposal(block)) })
 }
 
-// Has every liar vote for a block, whatever else it has voted for.
-fn endorse(block: BlockId, edit cluster: Cluster) -> List<Deed> {
+// Has every liar vote for a block, whatever else it has voted for, unless it's being silent.
+fn endorse(block: BlockId, script: Script, edit cluster: Cluster) -> List<Deed> {
   collector = cluster.notary.committee.leader(block.round + 1)
-  liars = cluster.liars()
+  liars = cluster.liars().filter(id => not script.silences(id, cluster.replicas[id].round()))
   for voter in liars { cluster.sign_as_liar(Vote { voter, block }) }
   liars.map(actor => Deed { actor, action: :send(collector, :vote(block)) })
 }

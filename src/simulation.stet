@@ -79,8 +79,7 @@ fn Simulation.is_withheld(self, actor: ReplicaId, action: Action) -> Bool {
 }
 
 fn Simulation.is_silent(self, replica: ReplicaId) -> Bool {
-  round = @cluster.replicas[replica].round()
-  @script.conduct(round) == :silent and @script.committee.leader(round) == replica
+  @script.silences(replica, @cluster.replicas[replica].round())
 }
 
 fn Simulation.perform(edit self, actor: ReplicaId, action: Action) {
