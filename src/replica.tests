@@ -57,6 +57,19 @@ test "a proposal off the highest certificate's branch has its ancestors fetched 
   expect bench.handle(:message(2, :blocks([unseen]))).has(:send(2, :vote(first.id)))
 }
 
+test "a certificate that comes after a higher one still locks and commits" {
+  var bench = Bench()
+  branch = grow(edit bench.notary, [2, 3, 4, 5])
+  fork = extend(edit bench.notary, branch[0], 6)
+  for block in [branch[0], branch[1], branch[2], fork, extend(edit bench.notary, fork, 7)] {
+    _ = bench.offer(block)
+  }
+
+  expect bench.replica.voter.lock == branch[0].id and bench.replica.ledger.tip() == genesis_id
+  _ = bench.offer(branch[3])
+  expect bench.replica.voter.lock == branch[1].id and bench.replica.ledger.tip() == branch[0].id
+}
+
 test "votes that are repeated in timeouts make a certificate" {
   var bench = Bench()
   block = extend(edit bench.notary, genesis, 1)
