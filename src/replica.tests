@@ -70,6 +70,67 @@ test "a certificate that comes after a higher one still locks and commits" {
   expect bench.replica.voter.lock == branch[1].id and bench.replica.ledger.tip() == branch[0].id
 }
 
+// Certifies a block in each round, on the latest but `age` of those that the locks allow.
+fn grow_forks(edit notary: Notary, ages: [u8]) -> List<Block> {
+  var blocks: List<Block> = [genesis], locked = 0
+  for age in ages {
+    parent = blocks[max(blocks.size - 1 - Int(age % 3), locked)]
+    locked = max(locked, parent.parent().round)
+    blocks.push(extend(edit notary, parent, blocks.size))
+  }
+
+  blocks
+}
+
+// What a replica has been shown of a tree, in which each block goes by its round.
+data Evidence { blocks: Set<Round> = Set(), certificates: Set<Round> = Set() }
+
+// The rounds that the spec has a replica lock and commit, given all that it has seen.
+fn Evidence.lock_and_commit(self, tree: [Block]) -> (Round, Round) {
+  var lock = 0, commit = 0
+  for third in @certificates {
+    var oldest = third
+    while @blocks.has(oldest) { oldest = tree[oldest].parent().round }
+    if oldest != 0 { continue }
+    second = tree[third].parent().round
+    first = tree[second].parent().round
+    lock = max(lock, second)
+    if third == first + 2 { commit = max(commit, first) }
+  }
+
+  (lock, commit)
+}
+
+type Route = proposed | supplied | certified_in_timeout
+
+test "its lock and its commit depend on what it has seen, and not on the order" (
+  ages: [u8; 8],
+  arrivals: [(u8, Route); 24],
+) {
+  var bench = Bench {}, seen = Evidence {}
+  tree = grow_forks(edit bench.notary, ages)
+  for (pick, route) in arrivals {
+    block = tree[1 + Int(pick) % ages.size]
+    highest = certify(edit bench.notary, block.id)
+    message: Message = match route {
+      :proposed => :proposal(block)
+      :supplied => :blocks([block])
+      :certified_in_timeout => :timeout(Timeout { round: 0, highest, last_vote: genesis_id })
+    }
+
+    if route == :certified_in_timeout {
+      seen.certificates.add(block.round())
+    } else {
+      seen.blocks.add(block.round())
+      seen.certificates.add(block.parent().round)
+    }
+
+    _ = bench.handle(:message(four.leader(block.round()), message))
+    expect (bench.replica.voter.lock.round, bench.replica.ledger.tip().round)
+      == seen.lock_and_commit(tree)
+  }
+}
+
 test "votes that are repeated in timeouts make a certificate" {
   var bench = Bench()
   block = extend(edit bench.notary, genesis, 1)
