@@ -9,7 +9,7 @@
 1. With fewer than a third of the replicas lying, honest replicas' committed chains never conflict.
 2. A replica votes at most once in a round.
 3. A replica leaves its locked branch only for a certificate that's newer than its lock.
-4. A block is committed only when it, or a descendant, is the first of three certified blocks in consecutive rounds. A commit is never undone.
+4. A block is committed only when it, or a descendant, is the first of three certified blocks in consecutive rounds. A replica commits it as soon as it holds those certificates and their whole branch, in whatever order they came. A commit is never undone.
 5. No request is lost or carried out twice. One on an abandoned branch goes back to waiting.
 6. With fewer than a third of the replicas silent or lying, and a timely network, commits keep coming, and a replica that fell behind catches up.
 7. A forged or malformed block, proposed or supplied, neither makes a replica panic nor keeps it from the genuine block.
@@ -18,6 +18,7 @@
 ## Other rules that a user would notice
 - A quorum is more than two thirds, so with three replicas or fewer it's all of them.
 - A replica locks a certified block's parent, whether or not it goes on to vote. It votes only in its current round, and only once it holds the block's ancestors.
+- A replica counts votes only for blocks of later rounds than its highest certificate. It fetches only for that certificate and for its round's proposal.
 - Clients send each request to every replica, and a leader takes all that are waiting. A replica doesn't adopt a request that it has only seen in a block.
 - If a replica's highest certificate is on a branch that its own commit has ruled out, which takes a third or more lying, all of its pending requests wait. It proposes nothing until a newer certificate is on its own branch.
 - A silent leader sends nothing while it's in its round, and isn't counted as a liar. One two-faced or stale round makes a replica a liar for the whole run.

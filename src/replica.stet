@@ -2,7 +2,9 @@
 // and returns what it wants done.
 part replica_proofs
 
-import ./block { Block, BlockId, ReplicaId, Request, Round, Vote, base_of, genesis_id, next_round }
+import ./block {
+  Block, BlockId, Certificate, ReplicaId, Request, Round, Vote, base_of, genesis_id, next_round,
+}
 import ./committee { Committee }
 import ./ledger { Ledger, ledger_still_agrees }
 import ./message { Action, Event, Message, Timeout }
@@ -22,7 +24,6 @@ pub type Replica {
   pacemaker: Pacemaker,
   proposals: Map<Round, Block> = Map(),  // These wait for their round, or for their ancestors.
   last_proposed: Round = 0,
-  followed: BlockId = genesis_id,   // The last certified block that it locked and committed by.
   asked_for: Set<BlockId> = Set(),  // What it has tried to fetch since it last set its timer.
 }
   claim @tree.root == @ledger.tip()
@@ -97,7 +98,7 @@ pub fn Replica.handle(edit self, event: Event, edit notary: Notary) -> List<Acti
 
   earlier_lock = @voter.lock
   @advance_round(edit out)
-  @follow_highest(notary, edit out)
+  @follow_certificates(notary, edit out)
   @vote(edit notary, edit out)
   if @voter.lock != earlier_lock { out.push(:report(:locked(@voter.lock))) }
   prove every action in out { action is not :broadcast(:proposal(_)) }
@@ -189,29 +190,58 @@ fn Replica.fetch(edit self, missing: BlockId, edit out: List<Action>) {
   out.push(:broadcast(:fetch(missing, @tree.root.round)))
 }
 
-// Locks, commits and prunes by the highest certificate, once its whole branch is here.
-fn Replica.follow_highest(edit self, notary: Notary, edit out: List<Action>) {
+// A certificate counts even if a higher one came first, since that may be on another branch.
+fn Replica.follow_certificates(edit self, notary: Notary, edit out: List<Action>) {
   proved require @is_sound(notary)
   claim @is_sound(notary)
   claim if (old self).agrees_with(notary) { @agrees_with(notary) }
   claim @voter.id == old @voter.id
   claim every request in @pool.pending { (old @pool.pending).has(request) }
 
-  top = @tally.highest.block
-  if top == @followed { return }
+  // The newest goes first, so that a replica that's catching up commits and prunes just once.
+  for certificate in reverse @tally.unfollowed.values().sorted_by(held => held.block.round) {
+    invariant @is_sound(notary) and @voter.id == old @voter.id
+    invariant if (old self).agrees_with(notary) { @agrees_with(notary) }
+    invariant (old @ledger.blocks).is_prefix_of(@ledger.blocks)
+    invariant @voter.lock == old @voter.lock or @voter.lock.round > old @voter.lock.round
+    invariant every request in @pool.pending { (old @pool.pending).has(request) }
+    invariant every request in old @pool.pending {
+      @pool.pending.has(request) or @pool.executed.has(request)
+    }
+
+    @follow(certificate, notary, edit out)
+  }
+}
+
+// Locks, commits and prunes by a certificate, once its whole branch is here.
+fn Replica.follow(edit self, certificate: Certificate, notary: Notary, edit out: List<Action>) {
+  proved require @is_sound(notary) and notary.is_valid_certificate(certificate)
+  claim @is_sound(notary)
+  claim if (old self).agrees_with(notary) { @agrees_with(notary) }
+  claim @voter.id == old @voter.id
+  claim every request in @pool.pending { (old @pool.pending).has(request) }
+  claim every request in old @pool.executed { @pool.executed.has(request) }
+
+  top = certificate.block
   match @tree.ancestry(top) {
-    :missing(id) => @fetch(id, edit out)
-    :abandoned => @followed = top  // It takes a third or more lying to certify such a block.
+    :missing(id) => if top == @tally.highest.block { @fetch(id, edit out) }
+    :abandoned => @tally.mark_followed(top)
     :rooted(branch) => {
-      @followed = top
+      @tally.mark_followed(top)
       if branch.last() is some(certified) { @voter.lock_parent_of(certified) }
-      @commit(branch, notary, edit out)
+      @commit(branch, certificate, notary, edit out)
     }
   }
 }
 
-fn Replica.commit(edit self, branch: [Block], notary: Notary, edit out: List<Action>) {
-  count = @ledger.commit(branch, @tally.highest, notary) catch _ {
+fn Replica.commit(
+  edit self,
+  branch: [Block],
+  top: Certificate,
+  notary: Notary,
+  edit out: List<Action>,
+) {
+  count = @ledger.commit(branch, top, notary) catch _ {
     panic("the tree holds only verified blocks, and is rooted at the ledger's tip")
   }
 

@@ -13,6 +13,7 @@ pub spec fn Replica.is_sound(self, notary: Notary) -> Bool {
     and @pacemaker.committee == notary.committee
     and @tally.fits(notary.committee)
     and notary.is_valid_certificate(@tally.highest)
+    and (every _, certificate in @tally.unfollowed { notary.is_valid_certificate(certificate) })
     and (every id: BlockId {
       if @tree.get(id) is some(block) { notary.is_valid_block(block) }
     })

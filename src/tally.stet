@@ -1,12 +1,15 @@
-// Turns votes into certificates, and keeps the highest certificate that a replica has seen.
+// Turns votes into certificates, and keeps the highest, and any that a replica has yet to follow.
 import ./block { BlockId, Certificate, Vote, genesis_certificate }
 import ./committee { Committee }
 import ./notary { Notary }
 
 pub type Tally {
   pub readonly highest: Certificate = genesis_certificate,
+  pub readonly unfollowed: Map<BlockId, Certificate> = Map(),
+  certified: Set<BlockId> = Set(),  // Each block that it has had a certificate for.
   signers: Map<BlockId, List<Bool>> = Map(),
 }
+  claim every block in @certified { block.round <= @highest.block.round }
   claim @highest.block.round >= 0
   claim every method { @highest.block.round >= (old @highest).block.round }
 
@@ -26,10 +29,17 @@ pub fn Tally.add_certificate(edit self, certificate: Certificate, notary: Notary
       old @highest
     }
 
-  if not @is_news(certificate.block) or not notary.verifies(certificate) { return }
-  @highest = certificate
-  @signers.retain((block, _) => block.round > certificate.block.round)
+  if @certified.has(certificate.block) or not notary.verifies(certificate) { return }
+  if @is_news(certificate.block) {
+    @highest = certificate
+    @signers.retain((block, _) => block.round > certificate.block.round)
+  }
+
+  @certified.add(certificate.block)
+  @unfollowed[certificate.block] = certificate
 }
+
+pub fn Tally.mark_followed(edit self, block: BlockId) { _ = @unfollowed.swap_remove(block) }
 
 pub fn Tally.add_vote(edit self, vote: Vote, notary: Notary) {
   require notary.committee.has(vote.voter)
