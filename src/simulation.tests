@@ -1,4 +1,4 @@
-import ./block { Block, BlockId, Certificate, Vote }
+import ./block { Block, BlockId, Certificate, Vote, genesis_certificate, genesis_id }
 import ./committee { Committee }
 import ./fixtures { four, requests }
 import ./message { Timeout }
@@ -314,4 +314,113 @@ test "commits keep coming while a liar gets in just ahead of every proposal" (
   outcome = Outcome { cluster: simulation.cluster, seen }
   outcome.check_rules(script)
   for id in outcome.cluster.honest() { expect outcome.executed(id).size >= 13 }
+}
+
+// A set of replicas, with a bit for each.
+type Audience = u8
+
+// Liars who try to put the honest replicas out of step, by choosing who hears what, and when. The
+// network is timely, and nothing that they send outruns it.
+data Plot {
+  hurried: Audience = 0,  // These are told that the liars have given up on every round.
+  helped: Audience = 0,   // These get the votes and other messages that the honest rules ask for.
+  shown: Audience = 0,    // These get a liar's proposals.
+  told: Audience = 0,     // These get the certificate for one, if the liars overhear enough votes.
+  skipped: Int = 0,       // How many certificates back a liar's proposal goes.
+  show_delay: Duration = 0s,
+  tell_delay: Duration = 0s,
+}
+
+data Conspiracy { plot: Plot, simulation: Simulation, untold: List<BlockId> = [] }
+
+fn play_plot(plot: Plot, script: Script, liars: [ReplicaId]) -> Outcome {
+  simulation = Simulation { ..Simulation.start(script), cluster: Cluster(script.committee, liars) }
+  var conspiracy = Conspiracy { plot, simulation }, seen = List<Observation>()
+  hurry = Timeout { round: Int.max_value(), highest: genesis_certificate, last_vote: genesis_id }
+  for liar in liars { conspiracy.whisper(liar, plot.hurried, :timeout(hurry)) }
+  while conspiracy.simulation.timeline.next() is some(delivery) {
+    if liars.has(delivery.to) {
+      conspiracy.play_liar(delivery.to, delivery.event.value)
+    } else {
+      conspiracy.simulation.deliver(delivery, (_, observation) => seen.push(observation))
+    }
+
+    conspiracy.tell_certificates()
+  }
+
+  Outcome { cluster: conspiracy.simulation.cluster, seen }
+}
+
+// The other liars always hear it too.
+fn Conspiracy.whisper(
+  edit self,
+  liar: ReplicaId,
+  audience: Audience,
+  message: Message,
+  delay: Duration = 0s,
+) {
+  event = Frozen.of(Event.message(liar, message))
+  for to in @simulation.script.committee.ids() {
+    if (audience >> to) & 1 == 1 or @simulation.cluster.is_liar[to] {
+      @simulation.timeline.schedule(delay + Duration.from_ms(min_delay_ms), to, event)
+    }
+  }
+}
+
+fn Conspiracy.play_liar(edit self, liar: ReplicaId, event: Event) {
+  if @simulation.round >= @simulation.script.rounds { return }
+  for action in @simulation.cluster.handle(liar, event) {
+    match action {
+      :broadcast(:proposal(real)) => @propose(liar, real)
+      :broadcast(message) => @whisper(liar, @plot.helped, message)
+      :send(to, message) => @whisper(liar, @plot.helped & (1 << to), message)
+      :set_timer(_) => @simulation.perform(liar, action)
+      :report(_) => {}
+    }
+  }
+}
+
+fn Conspiracy.propose(edit self, liar: ReplicaId, real: Block) {
+  edit cluster = @simulation.cluster
+  var certificate = real.certificate
+  for _ in 0..@plot.skipped {
+    skipped = cluster.replicas[liar].block(certificate.block) else panic("it holds its branch")
+    certificate = skipped.certificate
+  }
+
+  block = cluster.forge_block(real.round(), certificate, [])
+  for voter in cluster.liars() { cluster.sign_as_liar(Vote { voter, block: block.id }) }
+  @untold.push(block.id)
+  @whisper(liar, @plot.shown, :proposal(block), @plot.show_delay)
+  @simulation.send_requests_after(block.round())
+}
+
+fn Conspiracy.tell_certificates(edit self) {
+  committee = @simulation.script.committee
+  for block in copy @untold {
+    highest = Certificate { block, signers: List.filled(committee.size, true) }
+    if not @simulation.cluster.notary.verifies(highest) { continue }
+    @untold.retain(other => other != block)
+    news = Timeout { round: 0, highest, last_vote: genesis_id }
+    @whisper(committee.leader(block.round), @plot.told, :timeout(news), @plot.tell_delay)
+  }
+}
+
+// Something has to be committed in each turn of the leaders, and the last three rounds are open.
+fn expect_progress(plot: Plot, size: Int, liars: [ReplicaId], seed: Int) {
+  script = Script { ..with_leaders(size, 40, []), seed }
+  outcome = play_plot(plot, script, liars)
+  outcome.check_rules(script)
+  for id in outcome.cluster.honest() { expect outcome.executed(id).size >= 40 - 3 - size }
+}
+
+const b_and_c: Audience = 0b0110
+
+test "a liar can't stop the commits by hurrying all but the next leader" {
+  expect_progress(Plot { hurried: b_and_c, shown: b_and_c }, 4, [3], each(1..=5))
+}
+
+test "a liar can't stop the commits by keeping a certificate from the next leader" {
+  plot = Plot { hurried: b_and_c, shown: b_and_c, told: b_and_c, skipped: 1 }
+  expect_progress(plot, 4, [3], each(1..=5))
 }
