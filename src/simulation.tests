@@ -424,3 +424,38 @@ test "a liar can't stop the commits by keeping a certificate from the next leade
   plot = Plot { hurried: b_and_c, shown: b_and_c, told: b_and_c, skipped: 1 }
   expect_progress(plot, 4, [3], each(1..=5))
 }
+
+test "commits keep coming, whichever replicas one liar in four tells what" {
+  plot = Plot {
+    hurried: u8(each(0..8)),
+    shown: u8(each(0..8)),
+    told: u8(each(0..8)),
+    skipped: each(0..3),
+  }
+
+  expect_progress(plot, 4, [3], 1)
+}
+
+test "commits keep coming, whatever fewer than a third plot, and however they time it" (
+  partner: u8?,
+  audiences: [Audience; 4],
+  skipped: u8,
+  delays_ms: [u8; 2],
+  seed: Int,
+) {
+  plot = Plot {
+    hurried: audiences[0],
+    helped: audiences[1],
+    shown: audiences[2],
+    told: audiences[3],
+    skipped: skipped % 3,
+    show_delay: Duration.from_ms(delays_ms[0]),
+    tell_delay: Duration.from_ms(delays_ms[1]),
+  }
+
+  if partner is some(pick) {
+    expect_progress(plot, 7, [Int(pick % 6), 6], seed)
+  } else {
+    expect_progress(plot, 4, [3], seed)
+  }
+}
