@@ -26,6 +26,7 @@
 - A stale leader proposes an empty block two certificates back. Every liar votes for every two-faced or stale block, unless it's being silent when that's proposed.
 - A script may have a third or more lying, to show what breaks. One that gives a round two kinds of leader, or names a round or a replica that the run lacks, is refused.
 - A message takes 6 to 10 ms, or up to 300 ms if it's late. A round times out after 100 ms, with no backoff. The same options always give the same run.
+- So that liars can't leave some replicas behind, a replica times out early once a third or more have timed out in its round. If a certificate takes it into a round that another leads, it passes that on to everyone, unless the round's proposal has it.
 - A cut's rounds are those of the replica that's furthest ahead.
 - A round that lasts a second is marked as stuck. Every message then gets through until it ends, apart from a silent leader's proposal, so every run ends.
 - Once a replica passes the last round, timers stop and the messages in flight are delivered. So replicas can end at different commits.

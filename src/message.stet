@@ -5,6 +5,7 @@ import ./voter { Refusal }
 pub type Message =
   | proposal(Block)
   | vote(BlockId)
+  | certificate(Certificate)
   | timeout(Timeout)
   | fetch(top: BlockId, above: Round)  // Asks for a block, and its ancestors after that round.
   | blocks(List<Block>)

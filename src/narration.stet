@@ -26,6 +26,7 @@ fn saying(message: Message) -> Text {
   match message {
     :proposal(block) => "propose {with_requests(block)} on {block.parent()}"
     :vote(block) => "vote for {block}"
+    :certificate(certificate) => "pass on the certificate for {certificate.block}"
     :timeout(timeout) => "time out in round {timeout.round} (highest {timeout.highest.block}, last vote {timeout.last_vote})"
     :fetch(top, _) => "fetch {top}"
     :blocks(blocks) => "supply " + blocks.map(block => block.id.text()).join(" ")

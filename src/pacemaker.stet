@@ -25,14 +25,15 @@ pub fn Pacemaker.advance(edit self, certified: Round) -> Bool {
   claim result == (@round > old @round) and @round > certified
 
   finished = max(certified, @given_up_by(@committee.quorum()))
-
-  // More replicas than may lie have been in this round, so a straggler can skip to it.
-  witnessed = @given_up_by(@committee.tolerated() + 1)
-  next = max(next_round(finished), witnessed)
+  next = max(next_round(finished), @witnessed())
   if next <= @round { return false }
   @round = next
   true
 }
+
+// More replicas than may lie have given up on this round, so a straggler can skip to it, and give
+// up on it too.
+pub fn Pacemaker.witnessed(self) -> Round { @given_up_by(@committee.tolerated() + 1) }
 
 // The latest round that `count` replicas have given up on or gone beyond.
 fn Pacemaker.given_up_by(self, count: Size) -> Round {

@@ -24,6 +24,7 @@ pub type Replica {
   pacemaker: Pacemaker,
   proposals: Map<Round, Block> = Map(),  // These wait for their round, or for their ancestors.
   last_proposed: Round = 0,
+  last_given_up: Round = 0,
   asked_for: Set<BlockId> = Set(),  // What it has tried to fetch since it last set its timer.
 }
   claim @tree.root == @ledger.tip()
@@ -101,6 +102,7 @@ pub fn Replica.handle(edit self, event: Event, edit notary: Notary) -> List<Acti
   @follow_certificates(notary, edit out)
   @vote(edit notary, edit out)
   if @voter.lock != earlier_lock { out.push(:report(:locked(@voter.lock))) }
+  @join_timeouts(edit out)
   prove every action in out { action is not :broadcast(:proposal(_)) }
   @propose(edit notary, edit out)
   out
@@ -120,6 +122,7 @@ fn Replica.receive(
   match message {
     :proposal(block) => @receive_proposal(from, block, notary)
     :vote(block) => @tally.add_vote(Vote { voter: from, block }, notary)
+    :certificate(certificate) => @tally.add_certificate(certificate, notary)
     :timeout(timeout) => {
       @tally.add_certificate(timeout.highest, notary)
       @tally.add_vote(Vote { voter: from, block: timeout.last_vote }, notary)
@@ -268,13 +271,36 @@ fn Replica.advance_round(edit self, edit out: List<Action>) {
   @proposals.retain((round, _) => round >= entered)
   out.push(:report(:entered(entered)))
   @set_timer(edit out)
+  @pass_on_certificate(edit out)
+}
+
+// A liar may have shown the certificate that began this round to just a few, so as to leave the
+// rest behind. There's no need to pass it on if the leader's proposal does.
+fn Replica.pass_on_certificate(self, edit out: List<Action>) {
+  round = @round()
+  certified = @tally.highest.block
+  if certified == genesis_id or certified.round != round - 1 { return }
+  if @pacemaker.committee.leader(round) == @voter.id { return }
+  if @proposals.get(round)?.parent() == certified { return }
+  out.push(:broadcast(:certificate(@tally.highest)))
 }
 
 // The timer is set again, so that a timeout or a fetch that gets lost is repeated.
 fn Replica.time_out(edit self, edit out: List<Action>) {
+  @give_up(edit out)
+  @set_timer(edit out)
+}
+
+// With the liars' help, those who have given up may be in the next round already. A replica that
+// waited for its own timer would get there just as they left.
+fn Replica.join_timeouts(edit self, edit out: List<Action>) {
+  if @last_given_up < @round() and @pacemaker.witnessed() == @round() { @give_up(edit out) }
+}
+
+fn Replica.give_up(edit self, edit out: List<Action>) {
+  @last_given_up = @round()
   timeout = Timeout { round: @round(), highest: @tally.highest, last_vote: @voter.last_vote }
   out.push(:broadcast(:timeout(timeout)))
-  @set_timer(edit out)
 }
 
 fn Replica.set_timer(edit self, edit out: List<Action>) {

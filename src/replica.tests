@@ -141,6 +141,29 @@ test "votes that are repeated in timeouts make a certificate" {
   expect bench.handle(:timer(1)) == []
 }
 
+test "a replica joins two timeouts at once, but not one, and only its timer repeats that" {
+  var bench = Bench()
+  timeout =
+    Message.timeout(Timeout { round: 1, highest: genesis_certificate, last_vote: genesis_id })
+  expect bench.handle(:message(1, timeout)) == []
+  expect bench.handle(:message(2, timeout)) == [:broadcast(timeout)]
+  expect bench.handle(:message(2, timeout)) == []
+  expect bench.handle(:timer(1)) == [:broadcast(timeout), :set_timer(1)]
+}
+
+test "a certificate that begins a round is passed on, unless the round's proposal has it" {
+  var bench = Bench()
+  branch = grow(edit bench.notary, [1, 2, 3, 4, 5])
+  news = branch.map(block => Message.certificate(block.certificate))
+  expect not bench.offer(branch[1]).has(:broadcast(news[1]))
+  expect bench.handle(:message(3, news[2])).has(:broadcast(news[2]))
+  expect bench.handle(:message(2, news[2])) == []
+
+  // It leads round 5 itself.
+  expect not bench.handle(:message(3, news[4])).has(:broadcast(news[4]))
+  expect bench.replica.round() == 5
+}
+
 test "an abandoned branch is pruned, and its requests are proposed again" {
   var bench = Bench()
   for request in requests([2, 3, 6]) { _ = bench.handle(:request(request)) }
