@@ -18,3 +18,12 @@ test "one liar can't pull a replica ahead, but two witnesses can" {
   expect round_after(0, [(3, Int.max_value())]) == 1
   expect round_after(0, [(3, Int.max_value()), (2, 7)]) == 7
 }
+
+test "a large committee's round of timeouts is quick" {
+  var pacemaker = Pacemaker(Committee { size: 30_000 })
+  for from in 0..30_000 {
+    pacemaker.add_timeout(from, 1)
+    _ = pacemaker.advance(0)
+    expect pacemaker.round == if from < 20_000 { 1 } else { 2 }
+  }
+}
