@@ -1,4 +1,5 @@
 // Decides which round a replica is in. Progress depends on this, but safety doesn't.
+import cost
 import ./block { ReplicaId, Round, next_round }
 import ./committee { Committee }
 
@@ -23,6 +24,9 @@ pub fn Pacemaker.add_timeout(edit self, from: ReplicaId, round: Round) {
 // Moves past each round that's certified or that a quorum has given up on, and says if it moved.
 pub fn Pacemaker.advance(edit self, certified: Round) -> Bool {
   claim result == (@round > old @round) and @round > certified
+
+  // This runs after every message, so its work mustn't grow with the committee.
+  claim cost.steps() <= 100
 
   finished = max(certified, @given_up_by(@committee.quorum()))
   next = max(next_round(finished), @witnessed())
