@@ -7,18 +7,48 @@ pub type Pacemaker {
   pub readonly committee: Committee,
   pub readonly round: Round = 0,
   timed_out: List<Round>,  // The latest round that each replica has given up on.
+  ranked: List<Round>,     // The same rounds, earliest first.
 }
-  claim @timed_out.size == @committee.size
+  claim @timed_out.size == @committee.size and @ranked.size == @committee.size
+  claim @ranked.is_sorted() and is_permutation(@ranked, @timed_out)
   claim every method { @round >= old @round }
 
 pub fn Pacemaker.new(committee: Committee) -> Pacemaker {
-  Pacemaker { committee, timed_out: List.filled(committee.size, 0) }
+  none_yet = List.filled(committee.size, 0)
+  Pacemaker { committee, timed_out: none_yet, ranked: none_yet }
 }
 
 pub fn Pacemaker.add_timeout(edit self, from: ReplicaId, round: Round) {
   require @committee.has(from)
 
-  @timed_out[from] = max(@timed_out[from], round)
+  earlier = @timed_out[from]
+  if round <= earlier { return }
+  @timed_out[from] = round
+  raise(edit @ranked, earlier, round)
+}
+
+// Replaces a round with a later one, and keeps the order. Only the rounds between them have to
+// move.
+fn raise(edit ranked: List<Round>, earlier: Round, later: Round) {
+  proved require ranked.is_sorted() and ranked.has(earlier) and earlier < later
+  claim ranked.is_sorted() and ranked.size == old ranked.size
+  claim every round: Round {
+    ranked.count_of(round) + Int(round == earlier)
+      == (old ranked).count_of(round) + Int(round == later)
+  }
+
+  var at = ranked.partition_point(round => round <= earlier) - 1
+  prove ranked[at] == earlier
+  ranked[at] = later
+  spec unsorted = ranked
+  while at + 1 < ranked.size and ranked[at + 1] < later {
+    invariant 0 <= at < ranked.size and ranked[at] == later and is_permutation(ranked, unsorted)
+    invariant ranked[..at + 1].is_sorted() and ranked[at + 1..].is_sorted()
+    invariant if 0 < at < ranked.size - 1 { ranked[at - 1] <= ranked[at + 1] }
+
+    ranked.swap(at, at + 1)
+    at += 1
+  }
 }
 
 // Moves past each round that's certified or that a quorum has given up on, and says if it moved.
@@ -40,6 +70,4 @@ pub fn Pacemaker.advance(edit self, certified: Round) -> Bool {
 pub fn Pacemaker.witnessed(self) -> Round { @given_up_by(@committee.tolerated() + 1) }
 
 // The latest round that `count` replicas have given up on or gone beyond.
-fn Pacemaker.given_up_by(self, count: Size) -> Round {
-  @timed_out.sorted()[@timed_out.size - count]
-}
+fn Pacemaker.given_up_by(self, count: Size) -> Round { @ranked[@ranked.size - count] }
