@@ -225,7 +225,7 @@ test "soon after a storm, everyone has committed all of its requests" (storm: St
   for id in outcome.cluster.honest() { expect outcome.executed(id).size >= stormy_rounds }
 }
 
-test "a silent leader sends nothing, whatever the other leaders and the network do" (
+test "under any leaders, a silent one sends nothing, and each vote that's signed is sent once" (
   size: Seats,
   leaders: [Conduct; stormy_rounds],
   late: Percent,
@@ -233,7 +233,21 @@ test "a silent leader sends nothing, whatever the other leaders and the network 
 ) {
   var script = Script { ..with_leaders(size, stormy_rounds, []), late, seed }
   for at, conduct in leaders { script.misconduct[at + 1] = conduct }
-  expect play(script).broken_silences(script) == []
+  outcome = play(script)
+  expect outcome.broken_silences(script) == []
+
+  var sent = Map<Vote, Int>()
+  for seen in outcome.seen {
+    if seen is :acted(voter, :send(_, :vote(block))) { sent.increment(Vote { voter, block }) }
+  }
+
+  for seen in outcome.seen {
+    :acted(_, :send(_, :proposal(block)) | :broadcast(:proposal(block))) = seen else continue
+    for voter in 0..size {
+      times = sent.get(Vote { voter, block: block.id }) else 0
+      expect times == Int(outcome.cluster.notary.is_signed(voter, block.id))
+    }
+  }
 }
 
 test "requests keep committing while fewer than a third are faulty" (
