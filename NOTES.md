@@ -23,7 +23,7 @@
 - If a replica's highest certificate is on a branch that its own commit has ruled out, which takes a third or more lying, all of its pending requests wait. It proposes nothing until a newer certificate is on its own branch.
 - A silent leader sends nothing while it's in its round, and isn't counted as a liar. One two-faced or stale round makes a replica a liar for the whole run.
 - A two-faced leader shows its real block to the first half of the honest replicas, rounded down, and an empty one, such as b4', to the rest. If the leader before had both faces certified, it extends both.
-- A stale leader proposes an empty block two certificates back. Every liar votes for every two-faced or stale block, unless it's being silent when that's proposed.
+- A stale leader proposes an empty block two certificates back. Every liar votes for every two-faced or stale block. One that's being silent when the block is made answers it later, by the honest rules.
 - A script may have a third or more lying, to show what breaks. One that gives a round two kinds of leader, or names a round or a replica that the run lacks, is refused.
 - A message takes 6 to 10 ms, or up to 300 ms if it's late. A round times out after 100 ms, with no backoff. The same options always give the same run.
 - So that liars can't leave some replicas behind, a replica times out early once a third or more have timed out in its round. If a certificate takes it into a round that another leads, it passes that on to everyone, unless the round's proposal has it.

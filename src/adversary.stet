@@ -8,7 +8,10 @@ import ./script { Script }
 // A two-faced leader's blocks. The smaller half of the honest replicas sees the front one.
 data Faces { front: BlockId, back: BlockId }
 
-pub type Adversary { last_faces: Faces? = none }
+pub type Adversary {
+  last_faces: Faces? = none,
+  endorsements: Set<Vote> = Set(),  // The votes that it has cast for the liars.
+}
 
 pub fn Adversary.new() -> Adversary { Adversary {} }
 
@@ -27,12 +30,12 @@ pub fn Adversary.rewrite(
       :honest => [deed]
       :silent => []
       :two_faced => @show_two_faces(deed.actor, block, script, edit cluster)
-      :stale => propose_stale(deed.actor, block, script, edit cluster)
+      :stale => @propose_stale(deed.actor, block, script, edit cluster)
     }
 
     // The liars voted for their own blocks when they made them, whatever the honest rules say.
     :send(_, :vote(block)) | :report(:refused(block, _)) | :report(:ignored(block))
-      if cluster.is_liar[deed.actor] and script.conduct(block.round).is_lie => []
+      if @endorsements.has(Vote { voter: deed.actor, block }) => []
     else => [deed]
   }
 }
@@ -64,12 +67,13 @@ fn Adversary.show_two_faces(
   half = honest.size / 2
   show(leader, front, honest[..half] + [leader])
     + show(leader, back, honest[half..] + cluster.liars())
-    + endorse(front.id, script, edit cluster)
-    + endorse(back.id, script, edit cluster)
+    + @endorse(front.id, script, edit cluster)
+    + @endorse(back.id, script, edit cluster)
 }
 
 // Proposes an empty block that would throw away the last two certified ones.
-fn propose_stale(
+fn Adversary.propose_stale(
+  edit self,
   leader: ReplicaId,
   real: Block,
   script: Script,
@@ -83,7 +87,7 @@ fn propose_stale(
   }
 
   stale = cluster.forge_block(real.round(), certificate, [])
-  show(leader, stale, cluster.notary.committee.ids()) + endorse(stale.id, script, edit cluster)
+  show(leader, stale, cluster.notary.committee.ids()) + @endorse(stale.id, script, edit cluster)
 }
 
 fn show(leader: ReplicaId, block: Block, audience: [ReplicaId]) -> List<Deed> {
@@ -91,10 +95,20 @@ fn show(leader: ReplicaId, block: Block, audience: [ReplicaId]) -> List<Deed> {
 }
 
 // Has every liar vote for a block, whatever else it has voted for, unless it's being silent.
-fn endorse(block: BlockId, script: Script, edit cluster: Cluster) -> List<Deed> {
+fn Adversary.endorse(
+  edit self,
+  block: BlockId,
+  script: Script,
+  edit cluster: Cluster,
+) -> List<Deed> {
   collector = cluster.notary.committee.leader(block.round + 1)
   liars = cluster.liars().filter(id => not script.silences(id, cluster.replicas[id].round()))
-  for voter in liars { cluster.sign_as_liar(Vote { voter, block }) }
+  for voter in liars {
+    vote = Vote { voter, block }
+    cluster.sign_as_liar(vote)
+    @endorsements.add(vote)
+  }
+
   liars.map(actor => Deed { actor, action: :send(collector, :vote(block)) })
 }
 
