@@ -87,4 +87,6 @@ proof fn branch_is_enough(replica: Replica, notary: Notary, branch: [Block]) {
 
   path_carries(notary, branch, top)
   path_carries(notary, replica.ledger.blocks[1..], replica.ledger.tip())
+  prove every request in replica.pool.pending { not log_of(replica.ledger.blocks).has(request) }
+  prove every request in replica.pool.pending { not notary.carries(replica.ledger.tip(), request) }
 }
