@@ -4,6 +4,8 @@
 - **May a block's parent differ from the block that its certificate is for?** The spec only says "an earlier block". Here they're the same block, as in DiemBFT, and a round that fails leaves a gap in the round numbers, not a dummy block.
 - **Who collects the votes when the next leader is silent?** If only that leader did, one silent replica in four would stop every commit, since three rounds in a row would never be certified. Here a replica that times out tells everyone its last vote, so that anyone can make the certificate.
 - **When is a branch abandoned?** Here its requests wait again as soon as a replica follows a newer certificate on another branch. Its blocks are pruned later, once a commit rules them out.
+- **Do runs with many thousands of rounds between commits matter?** A replica reads its whole uncommitted branch in each round, and each proposal has every waiting request, so twice the stall costs four times as much. `-n 3 --silent C -r 8000` takes 5 s, and `--silent 1-20000 -r 20005` takes 1.5 GB. The alternative is caches in the tree, the ledger and the pool, and a limit on a block's size, which would make the model harder to read.
+- **Has a leader lied if it never got to propose?** Here it has, since liars are settled by the script. So `-r 5 --stale 2 --cut B:1-3` says "1 of 4 lied", and leaves B out of the verdict. The alternative is to count only those who proposed or voted for a lying block.
 
 ## Rules that must always hold
 1. With fewer than a third of the replicas lying, honest replicas' committed chains never conflict.
@@ -30,5 +32,6 @@
 - A cut's rounds are those of the replica that's furthest ahead.
 - A round that lasts a second is marked as stuck. Every message then gets through until it ends, apart from a silent leader's proposal, so every run ends.
 - Once a replica passes the last round, timers stop and the messages in flight are delivered. So replicas can end at different commits.
-- The drawing marks only honest replicas' locks and commits. It calls a block committed if one of them has committed it, abandoned if such a commit rules it out, and certified if a quorum has voted for it, even if nobody collected the votes.
+- The drawing marks only honest replicas' locks and commits. It calls a block committed if one of them has committed it, abandoned if such a commit rules it out (in a conflict, if every side has ruled it out), and certified if a quorum has voted for it, even if nobody collected the votes.
+- A replica may fetch a block that it has pruned, to see where a certificate leads. It then counts again under fetched and pruned.
 - Replicas, rounds and requests have no upper limit. A run that doesn't fit in memory stops with exit code 102.

@@ -69,7 +69,7 @@ These hold of the code that runs, for any number of replicas, whatever messages 
 **Votes and commits**
 - An honest replica never signs two blocks of one round.
 - It votes only in its current round, and only for a child of its locked block or a block whose certificate is newer than its lock. Its lock only moves forward.
-- Its committed chain is made of certified blocks, and ends at genesis or at the first of three certified blocks in consecutive rounds. It never undoes a commit.
+- Its committed chain is made of certified blocks, and ends at genesis or at the first of three certified blocks in consecutive rounds. It never undoes a commit. That it locks and commits as soon as it holds the certificates and their branch is only tested.
 
 **Requests**
 - A replica has executed exactly the requests in its committed blocks, once each and in their order.
@@ -83,6 +83,6 @@ These hold of the code that runs, for any number of replicas, whatever messages 
 
 ## What's only tested
 
-The proofs don't say that anything is ever proposed or committed, or that a run ends. Tests with generated scripts check that commits keep coming with fewer than a third faulty, that everyone catches up once faults end, and that no request is committed twice. They try the scripted liars and one that sends junk ahead of every proposal, and not every way to lie.
+The proofs don't say that anything is ever proposed, voted for or committed, that leaders take turns, or that a run ends. Tests with generated scripts check that commits keep coming with fewer than a third faulty, that everyone catches up once faults end, and that no request is committed twice. They try the scripted liars, one that sends junk ahead of every proposal, and liars who choose which replicas hear their proposals, certificates and timeouts, and when. That isn't every way to lie.
 
 Fetching, which blocks are pruned, the network, the scripted liars, the options and the drawing are tested too. Code outside a replica isn't proved never to panic. That a stuck round ends within another second is checked on every run.
