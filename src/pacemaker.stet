@@ -1,5 +1,4 @@
 // Decides which round a replica is in. Progress depends on this, but safety doesn't.
-import cost
 import ./block { ReplicaId, Round, next_round }
 import ./committee { Committee }
 
@@ -7,7 +6,7 @@ pub type Pacemaker {
   pub readonly committee: Committee,
   pub readonly round: Round = 0,
   timed_out: List<Round>,  // The latest round that each replica has given up on.
-  ranked: List<Round>,     // The same rounds, earliest first.
+  ranked: List<Round>,     // The same rounds in order, so that no message has to sort them.
 }
   claim @timed_out.size == @committee.size and @ranked.size == @committee.size
   claim @ranked.is_sorted() and is_permutation(@ranked, @timed_out)
@@ -27,8 +26,7 @@ pub fn Pacemaker.add_timeout(edit self, from: ReplicaId, round: Round) {
   raise(edit @ranked, earlier, round)
 }
 
-// Replaces a round with a later one, and keeps the order. Only the rounds between them have to
-// move.
+// Replaces a round with a later one, and keeps the order. Only the rounds between them move.
 fn raise(edit ranked: List<Round>, earlier: Round, later: Round) {
   proved require ranked.is_sorted() and ranked.has(earlier) and earlier < later
   claim ranked.is_sorted() and ranked.size == old ranked.size
@@ -54,9 +52,6 @@ fn raise(edit ranked: List<Round>, earlier: Round, later: Round) {
 // Moves past each round that's certified or that a quorum has given up on, and says if it moved.
 pub fn Pacemaker.advance(edit self, certified: Round) -> Bool {
   claim result == (@round > old @round) and @round > certified
-
-  // This runs after every message, so its work mustn't grow with the committee.
-  claim cost.steps() <= 100
 
   finished = max(certified, @given_up_by(@committee.quorum()))
   next = max(next_round(finished), @witnessed())

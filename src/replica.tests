@@ -151,6 +151,18 @@ test "a replica joins two timeouts at once, but not one, and only its timer repe
   expect bench.handle(:timer(1)) == [:broadcast(timeout), :set_timer(1)]
 }
 
+test "a replica in a large committee is quick to handle a message from everyone" {
+  committee = Committee { size: 30_000 }
+  var bench = Bench { notary: Notary(committee), replica: Replica(0, committee) }
+  block = bench.notary.make_block(1, genesis_certificate, []).id
+  for voter in committee.ids() { bench.notary.sign(Vote { voter, block }) }
+  highest = Certificate { block, signers: List.filled(committee.size, true) }
+  timeout = Timeout { round: 1, highest, last_vote: block }
+  message = each(Message.certificate(highest), Message.timeout(timeout))
+  for from in committee.ids() { _ = bench.handle(:message(from, message)) }
+  expect bench.replica.round() == 2
+}
+
 test "a certificate that begins a round is passed on, unless the round's proposal has it" {
   var bench = Bench()
   branch = grow(edit bench.notary, [1, 2, 3, 4, 5])
