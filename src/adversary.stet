@@ -1,6 +1,6 @@
 // The scripted liars, who all work together. Each runs the honest rules, and the adversary
 // rewrites what it proposes. The adversary hears every vote, but can only sign for the liars.
-import ./block { Block, BlockId, Certificate, ReplicaId, Vote }
+import ./block { Block, BlockId, Certificate, ReplicaId, Round, Vote }
 import ./cluster { Cluster }
 import ./message { Action }
 import ./script { Script }
@@ -31,6 +31,7 @@ pub fn Adversary.rewrite(
       :silent => []
       :two_faced => @show_two_faces(deed.actor, block, script, edit cluster)
       :stale => @propose_stale(deed.actor, block, script, edit cluster)
+      :scripted => @propose_scripted(deed.actor, block.round(), script, edit cluster)
     }
 
     // The liars voted for their own blocks when they made them, whatever the honest rules say.
@@ -88,6 +89,33 @@ fn Adversary.propose_stale(
 
   stale = cluster.forge_block(real.round(), certificate, [])
   show(leader, stale, cluster.notary.committee.ids()) + @endorse(stale.id, script, edit cluster)
+}
+
+// Proposes all of the script's blocks for a round, or none if any parent lacks a certificate.
+fn Adversary.propose_scripted(
+  edit self,
+  leader: ReplicaId,
+  round: Round,
+  script: Script,
+  edit cluster: Cluster,
+) -> List<Deed> {
+  proposals = script.proposals[round]
+  var certificates = List<Certificate>()
+  for proposal in proposals {
+    certificate = overheard_certificate(proposal.parent, cluster)
+      else return [Deed { actor: leader, action: :report(:no_certificate(round, proposal.parent)) }]
+
+    certificates.push(certificate)
+  }
+
+  var deeds = List<Deed>()
+  for at, proposal in proposals {
+    block = cluster.forge_block(round, certificates[at], [])
+    audience = Set.of((proposal.audience else script.committee.ids()) + [leader])
+    deeds += show(leader, block, audience.keys()) + @endorse(block.id, script, edit cluster)
+  }
+
+  deeds
 }
 
 fn show(leader: ReplicaId, block: Block, audience: [ReplicaId]) -> List<Deed> {

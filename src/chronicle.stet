@@ -7,6 +7,7 @@ pub data Chronicle {
   refusers: Map<BlockId, List<ReplicaId>> = Map(),
   fetched: Map<ReplicaId, Int> = Map(),
   pruned: Map<ReplicaId, Int> = Map(),
+  uncertified_parents: Map<Round, BlockId> = Map(),
   stuck_rounds: Set<Round> = Set(),
 }
 
@@ -19,6 +20,7 @@ pub fn Chronicle.record(edit self, observation: Observation) {
         @refusers.get_or_insert(id, []).push(actor)
       :report(:fetched(_)) => @fetched.increment(actor)
       :report(:pruned(_)) => @pruned.increment(actor)
+      :report(:no_certificate(round, parent)) => @uncertified_parents[round] = parent
       else => {}
     }
   }

@@ -1,7 +1,8 @@
-// Helpers that build blocks and certificates for a committee of four.
+// Helpers that build blocks and certificates for a committee of four, and proposals for a script.
 import ./block { Block, BlockId, Certificate, Request, Round, Vote, genesis }
 import ./committee { Committee }
 import ./notary { Notary }
+import ./script { Proposal }
 
 pub const four = Committee { size: 4 }
 
@@ -27,4 +28,27 @@ pub fn grow(edit notary: Notary, rounds: [Round]) -> List<Block> {
   }
 
   branch
+}
+
+// Generated choices for a scripted leader's one or two blocks. The audience has a bit for each
+// replica.
+pub data Pick { parent: u8, audience: u16 }
+pub data Picks { first: Pick, second: Pick? }
+
+// Most parents are recent, so that they often have a certificate.
+fn Pick.proposal(self, round: Round, size: Int) -> Proposal {
+  earlier = max(round - [1, 1, 2, 2, 3, 4, round][@parent % 7], 0)
+  face = if earlier == 0 { 0 } else { [0, 0, 1, 1, 2][@parent % 5] }
+  ids = Committee { size }.ids().filter(id => (@audience >> id) & 1 == 1)
+  Proposal {
+    round,
+    parent: BlockId { round: earlier, face },
+    audience: if ids.is_empty() { none } else { ids },
+  }
+}
+
+pub fn Picks.proposals(self, round: Round, size: Int) -> List<Proposal> {
+  var proposals: List<Proposal> = [@first.proposal(round, size)]
+  if @second is some(pick) { proposals.push(pick.proposal(round, size)) }
+  proposals
 }

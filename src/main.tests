@@ -1,7 +1,11 @@
 import server/scenarios { run_command }
+import ./fixtures { Picks }
 import ./script { Conduct }
 
 fn with_tool(scene: fn()) { scenarios.run(main, autostart: false, scene) }
+
+// A command line is read as a shell would, so a name such as b4' needs escaping.
+fn escaped(arguments: Str) -> Text { arguments.replace("'", `\'`) }
 
 test "agreement exits with 0, and a conflict with 1" with scenarios {
   with_tool(() => {
@@ -46,12 +50,17 @@ table Mistake    | arguments: Str             | complaint: Str {
   stranger_cut   | "--cut A,E:2"              | "there's no replica E"
   past_the_end   | "--stale 9-13"             | "there's no round 13"
   clash          | "--silent D --two-faced 8" | "round 8's leader can't be both silent and two-faced"
+  no_parent      | "--propose 4"              | "such as 4:b2 or 4:b2:B,C"
+  late_proposal  | "--propose 13:b2"          | "there's no round 13"
+  stranger_shown | "--propose 4:b2:B,E"       | "there's no replica E"
+  late_parent    | "--propose 4:b4'"          | "the parent b4' must be from a round before 4"
+  scripted_clash | "--propose 4:b2 --stale D" | "round 4's leader can't be both stale and scripted"
 }
 
 test "a mistake in the options is explained, and exits with 2" with scenarios {
   with_tool(
     () => for mistake in Mistake.all {
-      ran = run_command(mistake.arguments)
+      ran = run_command(escaped(mistake.arguments))
       expect ran.exit_code == 2 and ran.stdout == ""
       expect ran.stderr.contains(mistake.complaint)
     }
@@ -63,18 +72,68 @@ type Seats = Int where 1 <= it <= 7
 test "any script can be run and drawn, however many lie" (
   size: Seats,
   leaders: [Conduct; 10],
+  picks: [Picks; 10],
   trouble: u8,
   seed: Int,
 ) with scenarios {
   var arguments = "-n {size} -r 10 --loss {trouble % 16} --late {trouble / 16} --seed={seed}"
   for at, conduct in leaders {
-    if conduct != :honest { arguments.add(" --{conduct.label} {at + 1}") }
+    match conduct {
+      :honest => {}
+      :scripted => for proposal in picks[at].proposals(at + 1, size) {
+        arguments.add(" --propose {proposal}")
+      }
+      else => arguments.add(" --{conduct.label} {at + 1}")
+    }
   }
 
   with_tool(() => {
-    ran = run_command(arguments)
+    ran = run_command(escaped(arguments))
     is_split = ran.stdout.contains("CONFLICT")
     expect ran.stderr == "" and ran.exit_code == if is_split { 1 } else { 0 }
     if is_split { expect ran.stdout.contains("a third or more") }
   })
+}
+
+fn expect_run(arguments: Str, exit_code: Int, drawn: Str) {
+  with_tool(() => {
+    ran = run_command(escaped(arguments))
+    expect ran.stdout == "{drawn}\n"
+    expect ran.stderr == "" and ran.exit_code == exit_code
+  })
+}
+
+test "a scripted leader makes several blocks, or none if a parent has no certificate"
+    with scenarios {
+  drawn = """
+    round  leader                                tree       votes  requests
+                                                 ■ b0
+        1  A                                     ■ b1           4  r1
+        2  B                                     ■ b2           4  r2
+                                                 ├─╮
+        3  C                                     ■ │ b3         4  r3
+        4  D scripted                            ├─┼─✕ b4'      2
+                                                 │ ✕ b4''       2
+        5  A                                     ■ b5           4  r4 r5     ◀ commit A B C
+        6  B                                     ● b6           4  r6        ◁ lock A C
+        7  C                                     ● b7           4  r7        ◁ lock B
+        8  D scripted (no certificate for b4'')  │
+        9  A                                     ● b9           4  r8 r9
+
+    ■ committed   ● certified   ○ proposed   ✕ abandoned
+
+    replica   lock  commit  round  executed  waiting  fetched  pruned
+    A         b6    b5          9         5        2        0       1
+    B         b7    b5         10         5        0        0       1
+    C         b6    b5          9         5        2        0       0
+    D (liar)  b6    b5          9         5        2        0       2
+
+    1 of 4 lied, which is fewer than a third. A quorum is 3.
+    The honest replicas' committed chains agree.
+    """
+  expect_run(
+    "-r 9 --propose 4:b3:A --propose 4:b2:B --propose 8:b7:A --propose 8:b4'':B,C",
+    0,
+    drawn,
+  )
 }

@@ -35,3 +35,4 @@ pub type Report =
   | locked(BlockId)
   | committed(Block)
   | pruned(Block)
+  | no_certificate(round: Round, parent: BlockId)  // Why a scripted leader proposed nothing.

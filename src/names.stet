@@ -1,6 +1,6 @@
-// How replicas and requests are written. Replicas have letters, so that they don't look like
-// rounds, and after Z they go on as a spreadsheet's columns do.
-import ./block { ReplicaId, Request }
+// How replicas, blocks and requests are written. Replicas have letters, so that they don't look
+// like rounds, and after Z they go on as a spreadsheet's columns do.
+import ./block { BlockId, ReplicaId, Request }
 
 pub fn replica(id: ReplicaId) -> Text {
   require id >= 0
@@ -17,6 +17,22 @@ pub fn read_replica(name: Str) -> ReplicaId? {
   }
 
   if count == 0 { none } else { count - 1 }
+}
+
+// A group of replicas as an option gives it, such as "A,C".
+pub fn group(ids: [ReplicaId]) -> Text { ids.map(id => replica(id)).join(",") }
+
+pub fn read_group(text: Str) -> List<ReplicaId>? {
+  var ids = List<ReplicaId>()
+  for name in text.split(',') { ids.push(try read_replica(name)) }
+  ids
+}
+
+// Reads a block's name just as it's drawn, such as "b4'".
+pub fn read_block(name: Str) -> BlockId? {
+  digits = (try name.strip_prefix("b")).cut('\'').0
+  id = BlockId { round: try digits.to_int(), face: name.count("'") }
+  if id.round >= 0 and id.text() == name { id } else { none }
 }
 
 pub fn replicas(ids: [ReplicaId]) -> Text { abridged(ids.sorted(), id => replica(id)) }

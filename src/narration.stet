@@ -33,7 +33,7 @@ fn saying(message: Message) -> Text {
   }
 }
 
-fn reporting(report: Report) -> Text {
+fn reporting(report: Report) -> Text? {
   match report {
     :entered(round) => "enters round {round}"
     :refused(block, refusal) => "refuses {block}: {refusal.reason}"
@@ -42,6 +42,7 @@ fn reporting(report: Report) -> Text {
     :locked(block) => "locks {block}"
     :committed(block) => "commits {with_requests(block)}"
     :pruned(block) => "prunes {with_requests(block)}"
+    :no_certificate(_, _) => none  // The picture shows it.
   }
 }
 

@@ -1,9 +1,9 @@
 // The command line, and the script that it describes.
 import cli
-import ./block { ReplicaId, Round }
+import ./block { BlockId, ReplicaId, Round }
 import ./committee { Committee, Headcount }
 import ./names
-import ./script { Conduct, Cut, Percent, RoundCount, Script, Span }
+import ./script { Conduct, Cut, Percent, Proposal, RoundCount, Script, Span }
 
 // Runs chained HotStuff on a simulated network, and draws the tree with its locks and commits.
 // Replicas A, B, C and so on lead in turn. WHEN is a round (4), a range of rounds (4-6), or a
@@ -15,11 +15,13 @@ pub data Options {
   silent: List<Turns>,      // the leader sends nothing
   two_faced: List<Turns>,   // the leader sends different blocks to two halves of the others
   stale: List<Turns>,       // the leader extends an old certificate, to test the locks
-  cut: List<Cut>,           // cut some replicas off from the rest for some rounds, as in A,B:3-5
-  loss: Percent = 0,        // how many messages in 100 are lost
-  late: Percent = 0,        // how many messages in 100 may take up to three timeouts
-  seed: Int = 1,            // decides the network's delays and losses
-  trace: Bool,              // first print every message, lock and commit
+  // the leader sends WHO, or everyone, an empty block on PARENT, as in 4:b2:B,C
+  propose: List<Proposal>,
+  cut: List<Cut>,     // cut some replicas off from the rest for some rounds, as in A,B:3-5
+  loss: Percent = 0,  // how many messages in 100 are lost
+  late: Percent = 0,  // how many messages in 100 may take up to three timeouts
+  seed: Int = 1,      // decides the network's delays and losses
+  trace: Bool,        // first print every message, lock and commit
 }
 
 pub Options is cli.Cli {
@@ -28,6 +30,7 @@ pub Options is cli.Cli {
   silent as "--silent WHEN",
   two_faced as "--two-faced WHEN",
   stale as "--stale WHEN",
+  propose as "--propose ROUND:PARENT:WHO",
   cut as "--cut WHO:ROUNDS"
 }
 
@@ -55,18 +58,20 @@ pub type Mismatch =
   | no_such_replica(ReplicaId)
   | no_such_round(Round)
   | clash(Round, Conduct, Conduct)
+  | late_parent(Round, BlockId)
 
 pub fn Mismatch.message(self) -> Text {
   match self {
     :no_such_replica(id) => "there's no replica {names.replica(id)}, unless you raise --replicas"
     :no_such_round(round) => "there's no round {round}, unless you raise --rounds"
     :clash(round, a, b) => "round {round}'s leader can't be both {a.label} and {b.label}"
+    :late_parent(round, parent) => "the parent {parent} must be from a round before {round}"
   }
 }
 
 pub fn Options.script(self) -> Script {
   for cut in @cut {
-    @check_span(cut.rounds)
+    @check_round(cut.rounds.last)
     for id in cut.group { @check_replica(id) }
   }
 
@@ -74,11 +79,17 @@ pub fn Options.script(self) -> Script {
   @assign(@silent, :silent, edit misconduct)
   @assign(@two_faced, :two_faced, edit misconduct)
   @assign(@stale, :stale, edit misconduct)
+  for proposal in @propose {
+    @check_proposal(proposal)
+    assign_round(proposal.round, :scripted, edit misconduct)
+  }
+
   Script {
     committee: Committee { size: @replicas },
     rounds: @rounds,
     requests_per_round: @requests,
     misconduct,
+    proposals: @propose.group_by(proposal => proposal.round),
     cuts: @cut,
     loss: @loss,
     late: @late,
@@ -88,11 +99,13 @@ pub fn Options.script(self) -> Script {
 
 fn Options.assign(self, list: [Turns], conduct: Conduct, edit misconduct: Map<Round, Conduct>) {
   for turns in list {
-    for round in @rounds_of(turns) {
-      if misconduct.put(round, conduct) is some(other) and other != conduct {
-        fail Mismatch.clash(round, other, conduct)
-      }
-    }
+    for round in @rounds_of(turns) { assign_round(round, conduct, edit misconduct) }
+  }
+}
+
+fn assign_round(round: Round, conduct: Conduct, edit misconduct: Map<Round, Conduct>) {
+  if misconduct.put(round, conduct) is some(other) and other != conduct {
+    fail Mismatch.clash(round, other, conduct)
   }
 }
 
@@ -100,7 +113,7 @@ fn Options.rounds_of(self, turns: Turns) -> List<Round> {
   var rounds = List<Round>()
   match turns {
     :rounds(span) => {
-      @check_span(span)
+      @check_round(span.last)
       for round in span.first..=span.last { rounds.push(round) }
     }
     :led_by(id) => {
@@ -115,8 +128,16 @@ fn Options.rounds_of(self, turns: Turns) -> List<Round> {
   rounds
 }
 
-fn Options.check_span(self, span: Span) {
-  if span.last > @rounds { fail Mismatch.no_such_round(span.last) }
+fn Options.check_proposal(self, proposal: Proposal) {
+  @check_round(proposal.round)
+  for id in proposal.audience else [] { @check_replica(id) }
+  if proposal.parent.round >= proposal.round {
+    fail Mismatch.late_parent(proposal.round, proposal.parent)
+  }
+}
+
+fn Options.check_round(self, round: Round) {
+  if round > @rounds { fail Mismatch.no_such_round(round) }
 }
 
 fn Options.check_replica(self, id: ReplicaId) {

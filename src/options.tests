@@ -21,3 +21,25 @@ test "a cut needs replicas and rounds" {
 }
 
 test "a replica's name reads back" (id: Size) { expect names.read_replica(names.replica(id)) == id }
+
+test "a block's name reads back" (round: Size, face: u8) {
+  id = BlockId { round, face }
+  expect names.read_block(id.text()) == id
+}
+
+test "proposals make their leader a liar, and keep their order" {
+  script = script_for("--propose 4:b3'':C,A --propose 5:b0 --propose 4:b2")
+  expect script.proposals[4].map(proposal => proposal.text()) == ["4:b3'':C,A", "4:b2"]
+  expect script.conduct(each(4, 5)) == :scripted and script.liars().sorted() == [0, 3]
+}
+
+test "a proposal needs a round and a parent, and replicas after a second colon" {
+  expect Proposal.read(
+    each("", "4", "4:", ":b2", "0:b0", "D:b2", "4-5:b2", "4:b2:", "4:b2:B,", "4:b2:b", "4:b2:B:C")
+  ) is none
+}
+
+test "a parent is named only as it's drawn" {
+  expect names.read_block(each("", "2", "b", "B2", "b'", "b-1", "b+1", "b02", "b'2", "b2'x"))
+    is none
+}

@@ -91,6 +91,10 @@ fn Picture.tree(self) -> Text {
 fn Picture.leader_label(self, round: Round) -> Text {
   var label = names.replica(@script.committee.leader(round))
   if @script.conduct(round) != :honest { label.add(" {@script.conduct(round).label}") }
+  if @chronicle.uncertified_parents.get(round) is some(parent) {
+    label.add(" (no certificate for {parent})")
+  }
+
   for cut in @script.cuts {
     if cut.rounds.has(round) { label.add(" ({names.replicas(cut.group)} cut off)") }
   }

@@ -1,5 +1,5 @@
 // What a run should do: how long it lasts, and what goes wrong in which rounds.
-import ./block { ReplicaId, Round }
+import ./block { BlockId, ReplicaId, Round }
 import ./committee { Committee }
 import ./names
 
@@ -26,7 +26,7 @@ pub fn Span.read(text: Str) -> Span? {
 pub data Cut { group: List<ReplicaId>, rounds: Span }
 
 pub Cut is Shown {
-  fn text(self) -> Text { "{@group.map(id => names.replica(id)).join(",")}:{@rounds}" }
+  fn text(self) -> Text { "{names.group(@group)}:{@rounds}" }
 }
 
 pub Cut is FromText {
@@ -34,9 +34,28 @@ pub Cut is FromText {
 
   fn read(text: Str) -> Cut? {
     (who, rounds) = text.cut(':')
-    var group = List<ReplicaId>()
-    for name in who.split(',') { group.push(try names.read_replica(name)) }
-    Cut { group, rounds: try Span.read(try rounds) }
+    Cut { group: try names.read_group(who), rounds: try Span.read(try rounds) }
+  }
+}
+
+// An empty block that a scripted leader sends. With no audience, it goes to everyone.
+pub data Proposal { round: Round, parent: BlockId, audience: List<ReplicaId>? = none }
+
+pub Proposal is Shown {
+  fn text(self) -> Text {
+    "{@round}:{@parent}" + if @audience is some(ids) { ":{names.group(ids)}" } else { "" }
+  }
+}
+
+pub Proposal is FromText {
+  misfit = "must be a round, a parent and perhaps replicas, such as 4:b2 or 4:b2:B,C"
+
+  fn read(text: Str) -> Proposal? {
+    (number, rest) = text.cut(':')
+    (parent, who) = (try rest).cut(':')
+    var proposal = Proposal { round: try number.to_int(), parent: try names.read_block(parent) }
+    if who is some(group) { proposal.audience = try names.read_group(group) }
+    if proposal.round >= 1 { proposal } else { none }
   }
 }
 
@@ -46,6 +65,7 @@ pub table Conduct | label: Str  | is_lie: Bool {
   silent          | "silent"    | false
   two_faced       | "two-faced" | true
   stale           | "stale"     | true
+  scripted        | "scripted"  | true
 }
 
 pub data Script {
@@ -53,6 +73,7 @@ pub data Script {
   rounds: RoundCount,
   requests_per_round: Size = 1,
   misconduct: Map<Round, Conduct> = Map(),
+  proposals: Map<Round, List<Proposal>> = Map(),  // For each round whose leader is scripted.
   cuts: List<Cut> = [],
   loss: Percent = 0,
   late: Percent = 0,

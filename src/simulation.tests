@@ -1,7 +1,10 @@
+import cli
 import ./block { Block, BlockId, Certificate, Vote, genesis_certificate, genesis_id }
 import ./committee { Committee }
-import ./fixtures { four, requests }
+import ./fixtures { Picks, four, requests }
 import ./message { Timeout }
+import ./names
+import ./options { Options }
 import ./script { Conduct, Cut, Span }
 
 data Outcome { cluster: Cluster, seen: List<Observation> }
@@ -162,6 +165,39 @@ test "the tree keeps growing even if everyone is two-faced" {
   expect outcome.seen.any(seen => seen is :acted(3, :send(_, :proposal(_))))
 }
 
+fn script_for(line: Str) -> Script { cli.parse<Options>("hotstuff", line.words().list()).script() }
+
+// Each block of a round that a liar sent, with its parent and its recipient.
+fn Outcome.shown(self, round: Round) -> List<Text> {
+  @seen.filter_map(seen => {
+    :acted(_, :send(to, :proposal(block))) = seen else return none
+    if block.round() == round { "{block.id}:{block.parent()}:{names.replica(to)}" } else { none }
+  })
+}
+
+test "a scripted leader sends each block once to its audience and to itself" {
+  outcome = play(script_for("--propose 4:b3:B,B,D --propose 4:b0:C --propose 8:b7"))
+  expect outcome.shown(4) == ["b4':b3:B", "b4':b3:D", "b4'':b0:C", "b4'':b0:D"]
+  expect outcome.shown(8) == ["b8':b7:A", "b8':b7:B", "b8':b7:C", "b8':b7:D"]
+}
+
+test "a scripted leader proposes nothing if a parent is uncertified, unsent or never made" {
+  parent = each("b4'", "b4", "b4''", "b0'")
+  line = "--propose 4:b3:A --propose 8:b7 --propose 8:{parent} --propose 8:b1'"
+  outcome = play(script_for(line))
+  expect outcome.shown(8) == []
+  expect outcome.seen.filter(seen => seen is :acted(_, :report(:no_certificate(_, _))))
+      is [:acted(3, :report(:no_certificate(8, named)))]
+    and named.text() == parent
+  expect not outcome.cluster.notary.is_signed(3, BlockId { round: 8, face: 1 })
+}
+
+// The picks only matter if the leader is scripted.
+fn Script.set_leader(edit self, round: Round, conduct: Conduct, picks: Picks) {
+  @misconduct[round] = conduct
+  if conduct == :scripted { @proposals[round] = picks.proposals(round, @committee.size) }
+}
+
 type Seats = Int where 1 <= it <= 10
 const stormy_rounds = 12
 
@@ -169,6 +205,7 @@ const stormy_rounds = 12
 data Storm {
   size: Seats,
   leaders: [Conduct; stormy_rounds],
+  picks: [Picks; stormy_rounds],
   sides: [u16?; stormy_rounds],
   seed: Int,
 }
@@ -176,7 +213,7 @@ data Storm {
 fn Storm.script(self, rounds: Int) -> Script {
   var script = Script { ..with_leaders(@size, rounds, []), seed: @seed }
   for round in 1..=stormy_rounds {
-    script.misconduct[round] = @leaders[round - 1]
+    script.set_leader(round, @leaders[round - 1], @picks[round - 1])
     if 3 * script.liars().size >= @size { script.misconduct[round] = :honest }
     if @sides[round - 1] is some(bits) {
       script.cuts.push(
@@ -228,11 +265,12 @@ test "soon after a storm, everyone has committed all of its requests" (storm: St
 test "under any leaders, a silent one sends nothing, and each vote that's signed is sent once" (
   size: Seats,
   leaders: [Conduct; stormy_rounds],
+  picks: [Picks; stormy_rounds],
   late: Percent,
   seed: Int,
 ) {
   var script = Script { ..with_leaders(size, stormy_rounds, []), late, seed }
-  for at, conduct in leaders { script.misconduct[at + 1] = conduct }
+  for at, conduct in leaders { script.set_leader(at + 1, conduct, picks[at]) }
   outcome = play(script)
   expect outcome.broken_silences(script) == []
 
@@ -254,12 +292,15 @@ test "requests keep committing while fewer than a third are faulty" (
   size: Seats,
   faulty: [u8; 3],
   habits: [Conduct; 3],
+  picks: [Picks; 3],
   seed: Int,
 ) {
   var script = Script { ..with_leaders(size, 30, []), seed }
   culprits = faulty[..(size - 1) / 3].map(pick => Int(pick) % size)
   for round in 1..=30 {
-    if culprits.has((round - 1) % size) { script.misconduct[round] = habits[round % 3] }
+    if culprits.has((round - 1) % size) {
+      script.set_leader(round, habits[round % 3], picks[round % 3])
+    }
   }
 
   outcome = play(script)
