@@ -1,8 +1,9 @@
 // The scripted liars, who all work together. Each runs the honest rules, and the adversary
-// rewrites what it proposes. The adversary hears every vote, but can only sign for the liars.
-import ./block { Block, BlockId, Certificate, ReplicaId, Round, Vote }
+// rewrites its proposals and its votes. The adversary hears every vote, but can only sign for the
+// liars.
+import ./block { Block, BlockId, Certificate, ReplicaId, Round, Vote, genesis_id }
 import ./cluster { Cluster }
-import ./message { Action }
+import ./message { Action, Timeout }
 import ./script { Script }
 
 // A two-faced leader's blocks. The smaller half of the honest replicas sees the front one.
@@ -37,8 +38,18 @@ pub fn Adversary.rewrite(
     // The liars voted for their own blocks when they made them, whatever the honest rules say.
     :send(_, :vote(block)) | :report(:refused(block, _)) | :report(:ignored(block))
       if @endorsements.has(Vote { voter: deed.actor, block }) => []
+
+    :send(_, :vote(block)) if withholds(deed.actor, block, script, cluster) => []
+    :broadcast(:timeout(timeout)) if withholds(deed.actor, timeout.last_vote, script, cluster) => [
+      Deed { ..deed, action: :broadcast(:timeout(Timeout { ..timeout, last_vote: genesis_id })) },
+    ]
     else => [deed]
   }
+}
+
+// A withheld vote is signed all the same, so a lying leader can put it in a certificate later.
+fn withholds(voter: ReplicaId, block: BlockId, script: Script, cluster: Cluster) -> Bool {
+  cluster.is_liar[voter] and script.withheld.has(block.round)
 }
 
 // Sends the real block to half of the honest replicas, and an empty one to the rest. If the
@@ -137,7 +148,8 @@ fn Adversary.endorse(
     @endorsements.add(vote)
   }
 
-  liars.map(actor => Deed { actor, action: :send(collector, :vote(block)) })
+  senders = liars.filter(voter => not withholds(voter, block, script, cluster))
+  senders.map(actor => Deed { actor, action: :send(collector, :vote(block)) })
 }
 
 fn overheard_certificate(block: BlockId, cluster: Cluster) -> Certificate? {

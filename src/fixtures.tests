@@ -30,10 +30,10 @@ pub fn grow(edit notary: Notary, rounds: [Round]) -> List<Block> {
   branch
 }
 
-// Generated choices for a scripted leader's one or two blocks. The audience has a bit for each
-// replica.
+// Generated choices for a round: a scripted leader's one or two blocks, and whether the liars
+// withhold their votes. An audience has a bit for each replica.
 pub data Pick { parent: u8, audience: u16 }
-pub data Picks { first: Pick, second: Pick? }
+pub data Picks { first: Pick, second: Pick?, withholds: Bool }
 
 // Most parents are recent, so that they often have a certificate.
 fn Pick.proposal(self, round: Round, size: Int) -> Proposal {

@@ -40,21 +40,24 @@ test "the picture says who was cut off, and which round got stuck" with scenario
   })
 }
 
-table Mistake    | arguments: Str             | complaint: Str {
-  no_replicas    | "-n 0"                     | "at least 1"
-  no_rounds      | "-r 0"                     | "at least 1"
-  too_lossy      | "--loss 101"               | "--loss"
-  unreadable     | "--silent 3-"              | "must be a round, a range or a replica"
-  unreadable_cut | "--cut A"                  | "such as A,B:3-5"
-  stranger       | "--silent E"               | "there's no replica E"
-  stranger_cut   | "--cut A,E:2"              | "there's no replica E"
-  past_the_end   | "--stale 9-13"             | "there's no round 13"
-  clash          | "--silent D --two-faced 8" | "round 8's leader can't be both silent and two-faced"
-  no_parent      | "--propose 4"              | "such as 4:b2 or 4:b2:B,C"
-  late_proposal  | "--propose 13:b2"          | "there's no round 13"
-  stranger_shown | "--propose 4:b2:B,E"       | "there's no replica E"
-  late_parent    | "--propose 4:b4'"          | "the parent b4' must be from a round before 4"
-  scripted_clash | "--propose 4:b2 --stale D" | "round 4's leader can't be both stale and scripted"
+table Mistake    | arguments: Str                | complaint: Str {
+  no_replicas    | "-n 0"                        | "at least 1"
+  no_rounds      | "-r 0"                        | "at least 1"
+  too_lossy      | "--loss 101"                  | "--loss"
+  unreadable     | "--silent 3-"                 | "must be a round, a range or a replica"
+  unreadable_cut | "--cut A"                     | "such as A,B:3-5"
+  stranger       | "--silent E"                  | "there's no replica E"
+  stranger_cut   | "--cut A,E:2"                 | "there's no replica E"
+  past_the_end   | "--stale 9-13"                | "there's no round 13"
+  clash          | "--silent D --two-faced 8"    | "round 8's leader can't be both silent and two-faced"
+  no_parent      | "--propose 4"                 | "such as 4:b2 or 4:b2:B,C"
+  late_proposal  | "--propose 13:b2"             | "there's no round 13"
+  stranger_shown | "--propose 4:b2:B,E"          | "there's no replica E"
+  late_parent    | "--propose 4:b4'"             | "the parent b4' must be from a round before 4"
+  scripted_clash | "--propose 4:b2 --stale D"    | "round 4's leader can't be both stale and scripted"
+  late_withhold  | "--stale 4 --withhold 13"     | "there's no round 13"
+  no_liar        | "--silent 2 --withhold 3"     | "--withhold needs a liar"
+  no_turn_to_lie | "-r 3 --stale D --withhold D" | "--withhold needs a liar"
 }
 
 test "a mistake in the options is explained, and exits with 2" with scenarios {
@@ -84,6 +87,10 @@ test "any script can be run and drawn, however many lie" (
         arguments.add(" --propose {proposal}")
       }
       else => arguments.add(" --{conduct.label} {at + 1}")
+    }
+
+    if picks[at].withholds and leaders.any(leader => leader.is_lie) {
+      arguments.add(" --withhold {at + 1}")
     }
   }
 
@@ -136,4 +143,31 @@ test "a scripted leader makes several blocks, or none if a parent has no certifi
     0,
     drawn,
   )
+}
+
+test "the locks refuse a fork from below a hidden commit" with scenarios {
+  drawn = """
+    round  leader                  tree      votes  requests
+                                   ■ b0                          ◀ commit B C
+                                   ├─╮
+        1  A                       ■ │ b1        4  r1           ◀ commit D
+        2  B                       ● │ b2        4  r2           ◁ lock D
+        3  C (liars withhold)      ├─┼─● b3      4  r3
+        4  D (D cut off)           │ │ ○ b4      1  r4
+        5  A scripted (D cut off)  │ ✕ b5'       1               refused by B C
+        6  B (D cut off)           ● b6          3  r3 r4 r5 r6  ◁ lock B C
+        7  C (D cut off)           ● b7          3  r7
+
+    ■ committed   ● certified   ○ proposed   ✕ abandoned
+
+    replica   lock  commit  round  executed  waiting  fetched  pruned
+    A (liar)  b6    b0          8         0        0        0       0
+    B         b6    b0          8         0        0        0       0
+    C         b6    b0          8         0        0        0       0
+    D         b2    b1          4         1        4        0       0
+
+    1 of 4 lied, which is fewer than a third. A quorum is 3.
+    The honest replicas' committed chains agree.
+    """
+  expect_run("-r 7 --withhold 3 --cut D:4-7 --propose 5:b0", 0, drawn)
 }

@@ -17,11 +17,12 @@ pub data Options {
   stale: List<Turns>,       // the leader extends an old certificate, to test the locks
   // the leader sends WHO, or everyone, an empty block on PARENT, as in 4:b2:B,C
   propose: List<Proposal>,
-  cut: List<Cut>,     // cut some replicas off from the rest for some rounds, as in A,B:3-5
-  loss: Percent = 0,  // how many messages in 100 are lost
-  late: Percent = 0,  // how many messages in 100 may take up to three timeouts
-  seed: Int = 1,      // decides the network's delays and losses
-  trace: Bool,        // first print every message, lock and commit
+  withhold: List<Turns>,  // the liars send nobody their votes for those rounds' blocks
+  cut: List<Cut>,         // cut some replicas off from the rest for some rounds, as in A,B:3-5
+  loss: Percent = 0,      // how many messages in 100 are lost
+  late: Percent = 0,      // how many messages in 100 may take up to three timeouts
+  seed: Int = 1,          // decides the network's delays and losses
+  trace: Bool,            // first print every message, lock and commit
 }
 
 pub Options is cli.Cli {
@@ -31,6 +32,7 @@ pub Options is cli.Cli {
   two_faced as "--two-faced WHEN",
   stale as "--stale WHEN",
   propose as "--propose ROUND:PARENT:WHO",
+  withhold as "--withhold WHEN",
   cut as "--cut WHO:ROUNDS"
 }
 
@@ -59,6 +61,7 @@ pub type Mismatch =
   | no_such_round(Round)
   | clash(Round, Conduct, Conduct)
   | late_parent(Round, BlockId)
+  | no_liar
 
 pub fn Mismatch.message(self) -> Text {
   match self {
@@ -66,6 +69,7 @@ pub fn Mismatch.message(self) -> Text {
     :no_such_round(round) => "there's no round {round}, unless you raise --rounds"
     :clash(round, a, b) => "round {round}'s leader can't be both {a.label} and {b.label}"
     :late_parent(round, parent) => "the parent {parent} must be from a round before {round}"
+    :no_liar => "--withhold needs a liar, from --two-faced, --stale or --propose"
   }
 }
 
@@ -84,17 +88,21 @@ pub fn Options.script(self) -> Script {
     assign_round(proposal.round, :scripted, edit misconduct)
   }
 
-  Script {
+  script = Script {
     committee: Committee { size: @replicas },
     rounds: @rounds,
     requests_per_round: @requests,
     misconduct,
     proposals: @propose.group_by(proposal => proposal.round),
+    withheld: Set.of(@withhold.flat_map(turns => @rounds_of(turns))),
     cuts: @cut,
     loss: @loss,
     late: @late,
     seed: @seed,
   }
+
+  if not @withhold.is_empty() and script.liars().is_empty() { fail Mismatch.no_liar }
+  script
 }
 
 fn Options.assign(self, list: [Turns], conduct: Conduct, edit misconduct: Map<Round, Conduct>) {

@@ -43,3 +43,5 @@ test "a parent is named only as it's drawn" {
   expect names.read_block(each("", "2", "b", "B2", "b'", "b-1", "b+1", "b02", "b'2", "b2'x"))
     is none
 }
+
+expect script_for("-r 9 --stale 4 --withhold 2-3 --withhold A").withheld == Set.of([1, 2, 3, 5, 9])

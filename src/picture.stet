@@ -95,6 +95,7 @@ fn Picture.leader_label(self, round: Round) -> Text {
     label.add(" (no certificate for {parent})")
   }
 
+  if @script.withheld.has(round) { label.add(" (liars withhold)") }
   for cut in @script.cuts {
     if cut.rounds.has(round) { label.add(" ({names.replicas(cut.group)} cut off)") }
   }

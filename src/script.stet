@@ -74,6 +74,7 @@ pub data Script {
   requests_per_round: Size = 1,
   misconduct: Map<Round, Conduct> = Map(),
   proposals: Map<Round, List<Proposal>> = Map(),  // For each round whose leader is scripted.
+  withheld: Set<Round> = Set(),  // The liars send nobody their votes for these rounds' blocks.
   cuts: List<Cut> = [],
   loss: Percent = 0,
   late: Percent = 0,

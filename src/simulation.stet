@@ -62,7 +62,7 @@ fn Simulation.deliver(edit self, delivery: Delivery, observe: fn(Duration, Obser
 
   actor = delivery.to
   for action in @cluster.handle(actor, delivery.event.value) {
-    if @is_withheld(actor, action) { continue }
+    if @is_suppressed(actor, action) { continue }
     for deed in @adversary.rewrite(Deed { actor, action }, @script, edit @cluster) {
       observe(now, :acted(deed.actor, deed.action))
       @perform(deed.actor, deed.action)
@@ -70,7 +70,7 @@ fn Simulation.deliver(edit self, delivery: Delivery, observe: fn(Duration, Obser
   }
 }
 
-fn Simulation.is_withheld(self, actor: ReplicaId, action: Action) -> Bool {
+fn Simulation.is_suppressed(self, actor: ReplicaId, action: Action) -> Bool {
   match action {
     :broadcast(:proposal(block)) => block.round() > @script.rounds
     :broadcast(_) | :send(_, _) => @is_silent(actor) and not @is_healed

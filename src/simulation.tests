@@ -192,10 +192,37 @@ test "a scripted leader proposes nothing if a parent is uncertified, unsent or n
   expect not outcome.cluster.notary.is_signed(3, BlockId { round: 8, face: 1 })
 }
 
-// The picks only matter if the leader is scripted.
+// The blocks that a replica has told anyone it voted for, in a vote or a timeout.
+fn Outcome.votes_told(self, id: ReplicaId) -> Set<BlockId> {
+  var told = Set<BlockId>()
+  for seen in @seen {
+    :acted(actor, :send(_, message) | :broadcast(message)) = seen else continue
+    if actor != id { continue }
+    if message is :vote(block) { told.add(block) }
+    if message is :timeout(timeout) { told.add(timeout.last_vote) }
+  }
+
+  told
+}
+
+test "a liar signs a withheld vote, but not even its timeouts in a stuck round give it away" {
+  outcome = play(script_for("-r 4 --stale 4 --withhold 2 --silent 3 --cut A,B:3"))
+  b2 = BlockId { round: 2 }
+  expect outcome.seen.has(:stuck(3)) and outcome.cluster.notary.is_signed(3, b2)
+  expect outcome.votes_told(3).map(id => id.text()) == ["b1", "b0", "b4'"]
+  expect outcome.votes_told(each(0..3)).has(b2)
+}
+
+test "withheld votes make a certificate that only a lying leader has" {
+  outcome = play(script_for("-r 8 --propose 4:b3:B,C --withhold D --propose 8:b4':A"))
+  expect outcome.chain(0) == "b1 b2 b3 b5"
+  expect outcome.shown(8) == ["b8':b4':A", "b8':b4':D"]
+}
+
 fn Script.set_leader(edit self, round: Round, conduct: Conduct, picks: Picks) {
   @misconduct[round] = conduct
   if conduct == :scripted { @proposals[round] = picks.proposals(round, @committee.size) }
+  if picks.withholds { @withheld.add(round) }
 }
 
 type Seats = Int where 1 <= it <= 10
@@ -262,7 +289,7 @@ test "soon after a storm, everyone has committed all of its requests" (storm: St
   for id in outcome.cluster.honest() { expect outcome.executed(id).size >= stormy_rounds }
 }
 
-test "under any leaders, a silent one sends nothing, and each vote that's signed is sent once" (
+test "under any leaders, a silent one sends nothing, and each vote is sent once unless it's withheld" (
   size: Seats,
   leaders: [Conduct; stormy_rounds],
   picks: [Picks; stormy_rounds],
@@ -283,8 +310,13 @@ test "under any leaders, a silent one sends nothing, and each vote that's signed
     :acted(_, :send(_, :proposal(block)) | :broadcast(:proposal(block))) = seen else continue
     for voter in 0..size {
       times = sent.get(Vote { voter, block: block.id }) else 0
-      expect times == Int(outcome.cluster.notary.is_signed(voter, block.id))
+      is_withheld = outcome.cluster.is_liar[voter] and picks[block.round() - 1].withholds
+      expect times == Int(outcome.cluster.notary.is_signed(voter, block.id) and not is_withheld)
     }
+  }
+
+  for liar in outcome.cluster.liars() {
+    expect not outcome.votes_told(liar).any(block => script.withheld.has(block.round))
   }
 }
 
@@ -293,11 +325,13 @@ test "requests keep committing while fewer than a third are faulty" (
   faulty: [u8; 3],
   habits: [Conduct; 3],
   picks: [Picks; 3],
+  withheld: u32,
   seed: Int,
 ) {
   var script = Script { ..with_leaders(size, 30, []), seed }
   culprits = faulty[..(size - 1) / 3].map(pick => Int(pick) % size)
   for round in 1..=30 {
+    if (withheld >> round) & 1 == 1 { script.withheld.add(round) }
     if culprits.has((round - 1) % size) {
       script.set_leader(round, habits[round % 3], picks[round % 3])
     }
