@@ -219,6 +219,25 @@ test "withheld votes make a certificate that only a lying leader has" {
   expect outcome.shown(8) == ["b8':b4':A", "b8':b4':D"]
 }
 
+test "a run ends even if its last fetches take seconds" {
+  // A and C each hold every other block of a hidden branch, whose top is certified at the end.
+  var line = "-r 541 --stale 2", parent = "b0"
+  for round in 1..=541 by 2 {
+    leader = names.replica(four.leader(round))
+    line.add(" --propose {round}:{parent}:{leader}")
+    if round < 541 { line.add(" --withhold {round} --cut {leader}:{round}") }
+    parent = "b{round}'"
+  }
+
+  var rounds_ended = 0s, run_ended = 0s
+  _ = run(script_for(line), (at, observation) => {
+    if observation is :acted(_, :report(:entered(_))) { rounds_ended = at }
+    run_ended = at
+  })
+
+  expect run_ended - rounds_ended > patience * 2
+}
+
 fn Script.set_leader(edit self, round: Round, conduct: Conduct, picks: Picks) {
   @misconduct[round] = conduct
   if conduct == :scripted { @proposals[round] = picks.proposals(round, @committee.size) }
