@@ -7,8 +7,10 @@ import ./pool { log_of }
 import ./voter { has_voted_honestly }
 
 // With fewer than a third lying, one honest replica's committed chain always begins the other's.
-// This is about every Cluster, so it holds for any number of replicas and after any events.
+// This is about every Cluster with the full rules, so it holds for any number of replicas and after
+// any events.
 pub proof fn honest_chains_never_conflict(cluster: Cluster, a: Size, b: Size) {
+  require cluster.notary.committee.rules.are_full()
   require 3 * cluster.is_liar.count(lies => lies) < cluster.replicas.size
   require a < cluster.replicas.size and not cluster.is_liar[a]
   require b < cluster.replicas.size and not cluster.is_liar[b]
@@ -26,6 +28,7 @@ pub proof fn honest_chains_never_conflict(cluster: Cluster, a: Size, b: Size) {
 
 // So with fewer than a third lying, the verdict is always that they agree.
 pub proof fn no_conflict_is_found(cluster: Cluster) {
+  require cluster.notary.committee.rules.are_full()
   require 3 * cluster.is_liar.count(lies => lies) < cluster.replicas.size
   claim cluster.conflict() is none
 
@@ -34,6 +37,7 @@ pub proof fn no_conflict_is_found(cluster: Cluster) {
 
 // What a client would notice: honest replicas execute the same requests in the same order.
 pub proof fn honest_logs_never_differ(cluster: Cluster, a: Size, b: Size) {
+  require cluster.notary.committee.rules.are_full()
   require 3 * cluster.is_liar.count(lies => lies) < cluster.replicas.size
   require cluster.is_honest(a) and cluster.is_honest(b)
 
@@ -47,15 +51,17 @@ pub proof fn honest_logs_never_differ(cluster: Cluster, a: Size, b: Size) {
   log_grows_with_chain(theirs.ledger.blocks, ours.ledger.blocks)  // Either may be the shorter.
 }
 
-// However many others lie, an honest replica has never signed two blocks of one round.
+// Under any rules, however many others lie, an honest replica never signs two blocks of one round.
 pub proof fn nobody_honest_votes_twice(cluster: Cluster, voter: Size, a: BlockId, b: BlockId) {
   require voter < cluster.replicas.size and not cluster.is_liar[voter]
   require cluster.notary.has_voted(voter, a) and cluster.notary.has_voted(voter, b)
   claim a == b or a.round != b.round
 }
 
+// More than two thirds have kept to the full rules.
 spec fn is_mostly_honest(notary: Notary, is_liar: [Bool]) -> Bool {
-  is_liar.size == notary.committee.size
+  notary.committee.rules.are_full()
+    and is_liar.size == notary.committee.size
     and 3 * is_liar.count(lies => lies) < is_liar.size
     and every voter, lies in is_liar { lies or has_voted_honestly(voter, notary) }
 }

@@ -5,6 +5,7 @@ import ./simulation { Observation }
 pub data Chronicle {
   proposals: Map<BlockId, Block> = Map(),
   refusers: Map<BlockId, List<ReplicaId>> = Map(),
+  lock_ignorers: Map<BlockId, List<ReplicaId>> = Map(),
   fetched: Map<ReplicaId, Int> = Map(),
   pruned: Map<ReplicaId, Int> = Map(),
   uncertified_parents: Map<Round, BlockId> = Map(),
@@ -18,6 +19,7 @@ pub fn Chronicle.record(edit self, observation: Observation) {
       :broadcast(:proposal(block)) | :send(_, :proposal(block)) => @proposals[block.id] = block
       :report(:refused(id, _)) | :report(:ignored(id)) =>
         @refusers.get_or_insert(id, []).push(actor)
+      :report(:voted_against_lock(id)) => @lock_ignorers.get_or_insert(id, []).push(actor)
       :report(:fetched(_)) => @fetched.increment(actor)
       :report(:pruned(_)) => @pruned.increment(actor)
       :report(:no_certificate(round, parent)) => @uncertified_parents[round] = parent

@@ -17,8 +17,9 @@ pub type Cluster {
   claim every replica in @replicas { replica.is_sound(@notary) }
   // No honest replica has ever voted or committed against the rules.
   claim every id, replica in @replicas { @is_liar[id] or replica.agrees_with(@notary) }
-  // Nobody is let off those rules by being called a liar afterward.
+  // Nobody is let off those rules by being called a liar afterward, or by a change of rules.
   claim every method { @is_liar == old @is_liar }
+  claim every method { @notary.committee == old @notary.committee }
 
 pub fn Cluster.new(committee: Committee, liars: [ReplicaId]) -> Cluster {
   claim result.notary.committee == committee

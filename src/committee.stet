@@ -1,8 +1,9 @@
-// Who the replicas are, who leads each round, and how many make a quorum.
+// Who the replicas are, which rules they follow, who leads each round, and how many make a quorum.
 import ./block { ReplicaId, Round }
+import ./rules { Rules }
 
 pub type Headcount = Int where it >= 1
-pub data Committee { size: Headcount }
+pub data Committee { size: Headcount, rules: Rules = Rules {} }
 
 pub fn Committee.has(self, replica: ReplicaId) -> Bool { 0 <= replica < @size }
 pub fn Committee.ids(self) -> List<ReplicaId> { List.filled_by(@size, id => id) }

@@ -2,9 +2,14 @@
 import ./block { Block, BlockId, Certificate, Request, Round, Vote, genesis }
 import ./committee { Committee }
 import ./notary { Notary }
+import ./rules { Rule, Rules }
 import ./script { Proposal }
 
 pub const four = Committee { size: 4 }
+
+pub fn four_without(dropped: [Rule]) -> Committee {
+  Committee { size: 4, rules: Rules.without(dropped) }
+}
 
 // Has replicas 1 to 3 vote for a block. Replica 0 is left for the test.
 pub fn certify(edit notary: Notary, block: BlockId) -> Certificate {

@@ -58,6 +58,7 @@ table Mistake    | arguments: Str                | complaint: Str {
   late_withhold  | "--stale 4 --withhold 13"     | "there's no round 13"
   no_liar        | "--silent 2 --withhold 3"     | "--withhold needs a liar"
   no_turn_to_lie | "-r 3 --stale D --withhold D" | "--withhold needs a liar"
+  unknown_rule   | "--without quorum"            | "--without"
 }
 
 test "a mistake in the options is explained, and exits with 2" with scenarios {
@@ -170,4 +171,31 @@ test "the locks refuse a fork from below a hidden commit" with scenarios {
     The honest replicas' committed chains agree.
     """
   expect_run("-r 7 --withhold 3 --cut D:4-7 --propose 5:b0", 0, drawn)
+}
+
+test "without locks, that fork splits the honest replicas" with scenarios {
+  drawn = """
+    round  leader                  tree    votes  requests
+                                   ■ b0
+        1  A                       ├─■ b1      4  r1        ◀ commit D
+        2  B                       │ ● b2      4  r2        ◁ lock D
+        3  C (liars withhold)      │ ● b3      4  r3
+        4  D (D cut off)           │ ○ b4      1  r4
+        5  A scripted (D cut off)  ■ b5'       3            ◀ commit B C  lock ignored by B C
+        6  B (D cut off)           ● b6        3  r1..r6    ◁ lock B C
+        7  C (D cut off)           ● b7        3  r7
+
+    ■ committed   ● certified   ○ proposed   ✕ abandoned
+
+    replica   lock  commit  round  executed  waiting  fetched  pruned
+    A (liar)  b6    b5'         8         0        0        0       3
+    B         b6    b5'         8         0        0        0       3
+    C         b6    b5'         8         0        0        0       3
+    D         b2    b1          4         1        4        0       0
+
+    1 of 4 lied, which is fewer than a third. A quorum is 3.
+    Rules switched off: lock.
+    CONFLICT: B and D have committed different chains.
+    """
+  expect_run("-r 7 --withhold 3 --cut D:4-7 --propose 5:b0 --without lock", 1, drawn)
 }

@@ -3,6 +3,7 @@ import cli
 import ./block { BlockId, ReplicaId, Round }
 import ./committee { Committee, Headcount }
 import ./names
+import ./rules { Rule, Rules }
 import ./script { Conduct, Cut, Percent, Proposal, RoundCount, Script, Span }
 
 // Runs chained HotStuff on a simulated network, and draws the tree with its locks and commits.
@@ -18,6 +19,7 @@ pub data Options {
   // the leader sends WHO, or everyone, an empty block on PARENT, as in 4:b2:B,C
   propose: List<Proposal>,
   withhold: List<Turns>,  // the liars send nobody their votes for those rounds' blocks
+  without: List<Rule>,    // take a rule from every replica
   cut: List<Cut>,         // cut some replicas off from the rest for some rounds, as in A,B:3-5
   loss: Percent = 0,      // how many messages in 100 are lost
   late: Percent = 0,      // how many messages in 100 may take up to three timeouts
@@ -33,6 +35,7 @@ pub Options is cli.Cli {
   stale as "--stale WHEN",
   propose as "--propose ROUND:PARENT:WHO",
   withhold as "--withhold WHEN",
+  without as "--without RULE",
   cut as "--cut WHO:ROUNDS"
 }
 
@@ -89,7 +92,7 @@ pub fn Options.script(self) -> Script {
   }
 
   script = Script {
-    committee: Committee { size: @replicas },
+    committee: Committee { size: @replicas, rules: Rules.without(@without) },
     rounds: @rounds,
     requests_per_round: @requests,
     misconduct,

@@ -5,6 +5,7 @@ import ./chronicle { Chronicle }
 import ./cluster { Cluster }
 import ./graph { Graph }
 import ./names
+import ./rules { Rule }
 import ./script { Script }
 
 table Fate  | mark: Str {
@@ -131,6 +132,8 @@ fn Picture.remarks(self, block: Block) -> Text {
     }
   }
 
+  ignorers = (@chronicle.lock_ignorers.get(block.id) else []).filter(id => not @cluster.is_liar[id])
+  if not ignorers.is_empty() { remarks.push("lock ignored by {names.replicas(ignorers)}") }
   remarks.join("  ")
 }
 
@@ -169,5 +172,9 @@ fn verdict(cluster: Cluster) -> Text {
     "The honest replicas' committed chains agree."
   }
 
-  "{liars} of {committee.size} lied, which is {share}. A quorum is {committee.quorum()}.\n{finding}"
+  dropped = Rule.all.filter(rule => not committee.rules.has(rule)).map(rule => rule.name)
+  caveat = if dropped.is_empty() { "" } else { "Rules switched off: {dropped.join(", ")}.\n" }
+  "{liars} of {committee.size} lied, which is {share}. A quorum is {committee.quorum()}.\n"
+    + caveat
+    + finding
 }

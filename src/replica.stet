@@ -325,21 +325,29 @@ fn Replica.vote(edit self, edit notary: Notary, edit out: List<Action>) {
     :abandoned => out.push(:report(:ignored(block.id)))
     :rooted(_) => {
       parent = @block(block.parent()) else panic("a rooted block is in the tree or the ledger")
-      out.push(cast_vote(edit @voter, block, parent, edit notary))
+      cast_vote(edit @voter, block, parent, edit notary, edit out)
     }
   }
 
   _ = @proposals.swap_remove(round)
 }
 
-fn cast_vote(edit voter: Voter, block: Block, parent: Block, edit notary: Notary) -> Action {
+fn cast_vote(
+  edit voter: Voter,
+  block: Block,
+  parent: Block,
+  edit notary: Notary,
+  edit out: List<Action>,
+) {
   require notary.committee.has(voter.id) and block.round() >= 1
 
+  is_against_lock = voter.is_locked_against(block)
   voter.vote(block, parent, edit notary) catch refusal {
-    return :report(:refused(block.id, refusal))
+    return out.push(:report(:refused(block.id, refusal)))
   }
 
-  :send(notary.committee.leader(next_round(block.round())), :vote(block.id))
+  if is_against_lock { out.push(:report(:voted_against_lock(block.id))) }
+  out.push(:send(notary.committee.leader(next_round(block.round())), :vote(block.id)))
 }
 
 // A leader extends its highest certificate. It needs that whole branch, to know what's waiting.

@@ -1,8 +1,14 @@
 import ./block { Certificate, genesis, genesis_certificate }
-import ./fixtures { certify, extend, four, grow, requests }
+import ./fixtures { certify, extend, four, four_without, grow, requests }
+import ./rules { Rule }
 
 // Replica 0, which leads rounds 1, 5 and 9, with the test playing the other three.
 data Bench { notary: Notary = Notary(four), replica: Replica = Replica(0, four) }
+
+fn Bench.without(dropped: [Rule]) -> Bench {
+  committee = four_without(dropped)
+  Bench { notary: Notary(committee), replica: Replica(0, committee) }
+}
 
 fn Bench.new() -> Bench {
   var bench = Bench {}
@@ -275,4 +281,17 @@ test "a request still waits if a branch that a commit has ruled out is certified
   expect bench.offer(rival[1]).has(:report(:ignored(rival[1].id)))
   expect not bench.notary.is_signed(0, rival[1].id)
   expect bench.replica.waiting() == requests([3, 6])
+}
+
+test "without locks, a replica leaves its locked branch, but not its committed one" {
+  var bench = Bench.without([:lock])
+  branch = grow(edit bench.notary, [1, 2, 3, 4])
+  _ = bench.handle(:message(1, :blocks(branch)))
+  expect bench.replica.voter.lock == branch[1].id and bench.replica.ledger.tip() == branch[0].id
+
+  below_commit = extend(edit bench.notary, genesis, 4)
+  expect bench.offer(below_commit) == [:report(:ignored(below_commit.id))]
+  below_lock = extend(edit bench.notary, branch[0], 4)
+  expect bench.offer(below_lock)
+    == [:report(:voted_against_lock(below_lock.id)), :send(0, :vote(below_lock.id))]
 }

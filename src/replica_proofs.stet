@@ -35,14 +35,16 @@ pub spec fn Replica.should_propose(self, block: Block, notary: Notary) -> Bool {
     and every request: Request { block.requests.has(request) == @should_wait(request, notary) }
 }
 
-// Each vote that it has signed since `earlier` is in its current round, and is either for a child
-// of `lock` or for a block with a newer certificate.
+// Each vote that it has signed since `earlier` is in its current round. While locks are in force,
+// it's either for a child of `lock` or for a block with a newer certificate.
 pub spec fn Replica.has_voted_under(self, lock: BlockId, earlier: Notary, notary: Notary) -> Bool {
   every block: BlockId {
     if notary.has_voted(@voter.id, block) and not earlier.has_voted(@voter.id, block) {
       block.round == @round()
         and notary.knows(block)
-        and (notary.parent_of(block) == lock or notary.parent_of(block).round > lock.round)
+        and if notary.committee.rules.lock {
+          notary.parent_of(block) == lock or notary.parent_of(block).round > lock.round
+        }
     }
   }
 }

@@ -20,6 +20,8 @@ pub fn Voter.new(id: ReplicaId) -> Voter { Voter { id } }
 
 // Why this voter won't vote for a block, if it won't.
 pub fn Voter.refusal(self, block: Block, parent: Block, notary: Notary) -> Refusal? {
+  claim notary.committee.rules.lock or result != :locked
+
   if not (notary.is_well_formed(block)
       and notary.is_genuine(parent)
       and block.parent() == parent.id) {
@@ -27,10 +29,13 @@ pub fn Voter.refusal(self, block: Block, parent: Block, notary: Notary) -> Refus
   }
 
   if block.round() <= @last_vote.round { return :already_voted }
-
-  // A block further up the locked branch has a newer certificate too, so there's no need to walk.
-  if parent.id != @lock and parent.round() <= @lock.round { return :locked }
+  if notary.committee.rules.lock and @is_locked_against(block) { return :locked }
   none
+}
+
+// A block further up the locked branch has a newer certificate too, so there's no need to walk.
+pub fn Voter.is_locked_against(self, block: Block) -> Bool {
+  block.parent() != @lock and block.parent().round <= @lock.round
 }
 
 // A certified block makes two certificates in a row with its parent's, which locks that parent.
@@ -47,7 +52,7 @@ pub fn Voter.vote(edit self, block: Block, parent: Block, edit notary: Notary) f
   }
 
   // A vote is for a child of the locked block, or else for a block with a newer certificate.
-  claim if succeeds {
+  claim if succeeds and notary.committee.rules.lock {
     block.parent() == old @lock or block.parent().round > (old @lock).round
   }
 
@@ -69,7 +74,7 @@ pub fn Voter.vote(edit self, block: Block, parent: Block, edit notary: Notary) f
 pub spec fn has_voted_honestly(voter: Int, notary: Notary) -> Bool {
   votes_on_certificates(voter, notary)
     and votes_once_a_round(voter, notary)
-    and respects_locks(voter, notary)
+    and if notary.committee.rules.lock { respects_locks(voter, notary) }
 }
 
 spec fn votes_on_certificates(voter: Int, notary: Notary) -> Bool {

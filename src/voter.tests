@@ -1,5 +1,5 @@
 import ./block { genesis }
-import ./fixtures { extend, four, grow }
+import ./fixtures { extend, four, four_without, grow }
 
 test "a voter votes for only one of a round's blocks, and never goes back a round" {
   var notary = Notary(four), voter = Voter(0)
@@ -48,4 +48,12 @@ test "a block gets no vote with the wrong parent" {
   var notary = Notary(four), voter = Voter(0)
   branch = grow(edit notary, [1, 2])
   expect voter.vote(branch[1], genesis, edit notary) fails :malformed
+}
+
+test "without locks, a voter still has one, and still votes once a round" {
+  var notary = Notary(four_without([:lock]))
+  var (voter, locked) = locked_voter(edit notary)
+  voter.vote(extend(edit notary, genesis, 5), genesis, edit notary)
+  expect voter.last_vote.round == 5 and voter.lock == locked.id
+  expect voter.vote(extend(edit notary, genesis, 5), genesis, edit notary) fails :already_voted
 }
