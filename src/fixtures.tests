@@ -7,6 +7,9 @@ import ./script { Proposal }
 
 pub const four = Committee { size: 4 }
 
+pub const rule_subsets: List<List<Rule>> =
+  List.filled_by(8, bits => Rule.all.filter(rule => (bits >> Int(rule)) & 1 == 1))
+
 pub fn four_without(dropped: [Rule]) -> Committee {
   Committee { size: 4, rules: Rules.without(dropped) }
 }

@@ -1,6 +1,7 @@
 // The commit rule, and the chain of blocks that one replica has committed.
 import ./block { Block, BlockId, Certificate, base_of, genesis, genesis_id, is_path }
 import ./notary { Notary }
+import ./rules { Rules }
 
 pub type Ledger { pub readonly blocks: List<Block> }
   // The blocks are one chain from genesis.
@@ -32,17 +33,21 @@ pub fn Ledger.commit(edit self, branch: [Block], certificate: Certificate, notar
     fails BadEvidence {
   claim succeeds == is_good_evidence(old @tip(), branch, certificate, notary)
   claim if succeeds {
-    result == decided_count(branch) and @blocks == old @blocks + branch[..result]
+    result == decided_count(branch, notary.committee.rules)
+      and @blocks == old @blocks + branch[..result]
   }
 
   claim if fails { @blocks == old @blocks }
   claim if (old self).agrees_with(notary) { @agrees_with(notary) }
 
   if not is_certified_branch(@tip(), branch, certificate, notary) { fail BadEvidence {} }
-  count = decided_count(branch)
+  rules = notary.committee.rules
+  count = decided_count(branch, rules)
 
   // This names the block whose certificate decides the new tip.
-  prove if count > 0 { decides(branch[count + 1].id, branch[count - 1].id, notary) }
+  prove if count > 0 {
+    decides(branch[count + Int(rules.third)].id, branch[count - 1].id, notary)
+  }
 
   @blocks.extend(branch[..count])
   count
@@ -78,22 +83,27 @@ fn is_certified_branch(root: BlockId, branch: [Block], top: Certificate, notary:
     and notary.verifies(top)
 }
 
-spec fn begins_three_chain(branch: [Block], at: Int) -> Bool {
-  0 <= at < branch.size - 2
-    and branch[at + 1].round() == branch[at].round() + 1
-    and branch[at + 2].round() == branch[at].round() + 2
+// The block is the first of three in consecutive rounds, or of as much of that as the rules ask.
+spec fn begins_deciding_chain(branch: [Block], at: Int, rules: Rules) -> Bool {
+  0 <= at < branch.size - (if rules.third { 2 } else { 1 })
+    and if rules.consecutive {
+      branch[at + 1].round() == branch[at].round() + 1
+        and if rules.third { branch[at + 2].round() == branch[at].round() + 2 }
+    }
 }
 
 // How many blocks at the start of a certified branch are decided.
-fn decided_count(branch: [Block]) -> Size {
-  // They end at the last block that's the first of three in consecutive rounds.
-  claim result == 0 or begins_three_chain(branch, result - 1)
-  claim every at in result..branch.size { not begins_three_chain(branch, at) }
+fn decided_count(branch: [Block], rules: Rules) -> Size {
+  // They end at the last block that begins a deciding chain.
+  claim result == 0 or begins_deciding_chain(branch, result - 1, rules)
+  claim every at in result..branch.size { not begins_deciding_chain(branch, at, rules) }
 
-  for top in reverse 2..branch.size {
-    if is_next(branch[top - 2], branch[top - 1]) and is_next(branch[top - 1], branch[top]) {
-      return top - 1
-    }
+  links = if rules.third { 2 } else { 1 }
+  for top in reverse links..branch.size {
+    first = top - links
+    is_consecutive =
+      is_next(branch[first], branch[first + 1]) and is_next(branch[top - 1], branch[top])
+    if is_consecutive or not rules.consecutive { return first + 1 }
   }
 
   0
@@ -101,17 +111,20 @@ fn decided_count(branch: [Block]) -> Size {
 
 fn is_next(parent: Block, child: Block) -> Bool { child.round() == parent.round() + 1 }
 
-// `first` and `third` are the ends of three certified blocks in consecutive rounds.
-pub spec fn decides(third: BlockId, first: BlockId, notary: Notary) -> Bool {
-  second = notary.parent_of(third)
-  notary.knows(third)
-    and notary.knows(second)
-    and notary.parent_of(second) == first
-    and notary.is_certified(first)
-    and notary.is_certified(second)
-    and notary.is_certified(third)
-    and second.round == first.round + 1
-    and third.round == first.round + 2
+// `first` and `last` are the ends of three certified blocks in consecutive rounds, or of as much of
+// that as the rules ask.
+pub spec fn decides(last: BlockId, first: BlockId, notary: Notary) -> Bool {
+  if not notary.committee.rules.third { return is_certified_link(first, last, notary) }
+  second = notary.parent_of(last)
+  is_certified_link(first, second, notary) and is_certified_link(second, last, notary)
+}
+
+spec fn is_certified_link(parent: BlockId, child: BlockId, notary: Notary) -> Bool {
+  notary.knows(child)
+    and notary.parent_of(child) == parent
+    and notary.is_certified(parent)
+    and notary.is_certified(child)
+    and if notary.committee.rules.consecutive { child.round == parent.round + 1 }
 }
 
 spec fn is_genuine_and_certified(block: Block, notary: Notary) -> Bool {
@@ -121,7 +134,7 @@ spec fn is_genuine_and_certified(block: Block, notary: Notary) -> Bool {
 // Every committed block is genuine and certified, and the last one has been decided.
 pub spec fn Ledger.agrees_with(self, notary: Notary) -> Bool {
   (every block in @blocks { is_genuine_and_certified(block, notary) })
-    and (@blocks.size == 1 or any third: BlockId { decides(third, @tip(), notary) })
+    and (@blocks.size == 1 or any last: BlockId { decides(last, @tip(), notary) })
 }
 
 // Nothing that's signed later takes away the grounds for a commit.

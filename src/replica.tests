@@ -1,5 +1,5 @@
 import ./block { Certificate, genesis, genesis_certificate }
-import ./fixtures { certify, extend, four, four_without, grow, requests }
+import ./fixtures { certify, extend, four, four_without, grow, requests, rule_subsets }
 import ./rules { Rule }
 
 // Replica 0, which leads rounds 1, 5 and 9, with the test playing the other three.
@@ -109,6 +109,24 @@ fn Evidence.lock_and_commit(self, tree: [Block]) -> (Round, Round) {
 
 type Route = proposed | supplied | certified_in_timeout
 
+fn Bench.show(edit self, block: Block, route: Route, edit seen: Evidence) {
+  highest = certify(edit @notary, block.id)
+  message: Message = match route {
+    :proposed => :proposal(block)
+    :supplied => :blocks([block])
+    :certified_in_timeout => :timeout(Timeout { round: 0, highest, last_vote: genesis_id })
+  }
+
+  if route == :certified_in_timeout {
+    seen.certificates.add(block.round())
+  } else {
+    seen.blocks.add(block.round())
+    seen.certificates.add(block.parent().round)
+  }
+
+  _ = @handle(:message(four.leader(block.round()), message))
+}
+
 test "its lock and its commit depend on what it has seen, and not on the order" (
   ages: [u8; 8],
   arrivals: [(u8, Route); 24],
@@ -116,24 +134,43 @@ test "its lock and its commit depend on what it has seen, and not on the order" 
   var bench = Bench {}, seen = Evidence {}
   tree = grow_forks(edit bench.notary, ages)
   for (pick, route) in arrivals {
-    block = tree[1 + Int(pick) % ages.size]
-    highest = certify(edit bench.notary, block.id)
-    message: Message = match route {
-      :proposed => :proposal(block)
-      :supplied => :blocks([block])
-      :certified_in_timeout => :timeout(Timeout { round: 0, highest, last_vote: genesis_id })
-    }
-
-    if route == :certified_in_timeout {
-      seen.certificates.add(block.round())
-    } else {
-      seen.blocks.add(block.round())
-      seen.certificates.add(block.parent().round)
-    }
-
-    _ = bench.handle(:message(four.leader(block.round()), message))
+    bench.show(tree[1 + Int(pick) % ages.size], route, edit seen)
     expect (bench.replica.voter.lock.round, bench.replica.ledger.tip().round)
       == seen.lock_and_commit(tree)
+  }
+}
+
+// The round that's committed next. Weaker rules may decide rival blocks, and then an earlier commit
+// wins, or else the newest certificate does.
+fn Evidence.commit_after(self, earlier: Round, tree: [Block], dropped: [Rule]) -> Round {
+  var commit = earlier
+  links = if dropped.has(:third) { 1 } else { 2 }
+  for top in reverse @certificates.keys().sorted() {
+    var path: List<Round> = [top]
+    while path.last() is some(oldest) and @blocks.has(oldest) {
+      path.push(tree[oldest].parent().round)
+    }
+
+    first = path.get(links) else continue
+    is_decided = dropped.has(:consecutive) or first == top - links
+    if is_decided and path[links..].has(commit) { commit = first }
+  }
+
+  commit
+}
+
+test "under any rules, it commits just what they decide, and never undoes that" (
+  ages: [u8; 8],
+  arrivals: [(u8, Route); 24],
+) {
+  for dropped in rule_subsets {
+    var bench = Bench.without(dropped), seen = Evidence {}, commit = 0
+    tree = grow_forks(edit bench.notary, ages)
+    for (pick, route) in arrivals {
+      bench.show(tree[1 + Int(pick) % ages.size], route, edit seen)
+      commit = seen.commit_after(commit, tree, dropped)
+      expect bench.replica.ledger.tip().round == commit
+    }
   }
 }
 
