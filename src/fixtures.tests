@@ -1,9 +1,11 @@
-// Helpers that build blocks and certificates for a committee of four, and proposals for a script.
+// Helpers that build blocks and certificates for a committee of four, and scripts.
+import cli
 import ./block { Block, BlockId, Certificate, Request, Round, Vote, genesis }
 import ./committee { Committee }
 import ./notary { Notary }
+import ./options { Options }
 import ./rules { Rule, Rules }
-import ./script { Proposal }
+import ./script { Conduct, Proposal, Script }
 
 pub const four = Committee { size: 4 }
 
@@ -38,6 +40,10 @@ pub fn grow(edit notary: Notary, rounds: [Round]) -> List<Block> {
   branch
 }
 
+pub fn script_for(line: Str) -> Script {
+  cli.parse<Options>("hotstuff", line.words().list()).script()
+}
+
 // Generated choices for a round: a scripted leader's one or two blocks, and whether the liars
 // withhold their votes. An audience has a bit for each replica.
 pub data Pick { parent: u8, audience: u16 }
@@ -59,4 +65,13 @@ pub fn Picks.proposals(self, round: Round, size: Int) -> List<Proposal> {
   var proposals: List<Proposal> = [@first.proposal(round, size)]
   if @second is some(pick) { proposals.push(pick.proposal(round, size)) }
   proposals
+}
+
+pub fn set_leader(edit script: Script, round: Round, conduct: Conduct, picks: Picks) {
+  script.misconduct[round] = conduct
+  if conduct == :scripted {
+    script.proposals[round] = picks.proposals(round, script.committee.size)
+  }
+
+  if picks.withholds { script.withheld.add(round) }
 }

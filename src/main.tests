@@ -199,3 +199,101 @@ test "without locks, that fork splits the honest replicas" with scenarios {
     """
   expect_run("-r 7 --withhold 3 --cut D:4-7 --propose 5:b0 --without lock", 1, drawn)
 }
+
+test "without the third certificate, a replica commits before the others have locked"
+    with scenarios {
+  drawn = """
+    round  leader                  tree    votes  requests
+                                   ■ b0                     ◀ commit A  ◁ lock A
+        1  A                       ├─■ b1      4  r1        ◀ commit C  ◁ lock C  too soon
+        2  B (liars withhold)      │ ● b2      4  r2
+        3  C (C cut off)           │ ○ b3      1  r3
+        4  D scripted (C cut off)  ■ b4'       3            ◀ commit B  ◁ lock B  too soon
+        5  A (C cut off)           ● b5        3  r1..r5
+
+    ■ committed   ● certified   ○ proposed   ✕ abandoned
+
+    replica   lock  commit  round  executed  waiting  fetched  pruned
+    A         b0    b0          5         0        5        0       0
+    B         b4'   b4'         6         0        0        0       2
+    C         b1    b1          3         1        3        0       0
+    D (liar)  b0    b0          5         0        5        0       0
+
+    1 of 4 lied, which is fewer than a third. A quorum is 3.
+    Rules switched off: third.
+    CONFLICT: B and C have committed different chains.
+    """
+  expect_run("-r 5 --withhold 2 --cut C:3-5 --propose 4:b0 --without third", 1, drawn)
+}
+
+test "without consecutive rounds, a certificate from the gap opens the locks" with scenarios {
+  drawn = """
+    round  leader                       tree     votes  requests
+                                        ■ b0
+        1  A                            ■ b1         4  r1
+        2  B                            ■ b2         4  r2        ◀ commit A  too soon
+        3  C                            ├─■ b3       4  r3        ◀ commit C  too soon
+        4  D scripted (liars withhold)  ■ │ b4'      3            ◀ commit B  ◁ lock A  too soon
+        5  A (liars withhold)           │ ● b5       4  r4 r5     ◁ lock C
+        6  B (liars withhold)           │ ● b6       4  r6
+        7  C (C cut off)                │ ○ b7       1  r7
+        8  D scripted (C cut off)       ● b8'        3            ◁ lock B
+        9  A (C cut off)                ● b9         3  r3..r9
+
+    ■ committed   ● certified   ○ proposed   ✕ abandoned
+
+    replica   lock  commit  round  executed  waiting  fetched  pruned
+    A         b4'   b2          9         2        7        1       0
+    B         b8'   b4'        10         2        0        0       3
+    C         b5    b3          7         3        3        0       1
+    D (liar)  b4'   b2          9         2        7        0       0
+
+    1 of 4 lied, which is fewer than a third. A quorum is 3.
+    Rules switched off: consecutive.
+    CONFLICT: B and C have committed different chains.
+    """
+  expect_run(
+    "-r 9 --propose 4:b2:B,C --withhold 4-6 --cut C:7-9 --propose 8:b4' --without consecutive",
+    1,
+    drawn,
+  )
+}
+
+test "each rule that's off is named once, and a commit may be too soon with no conflict"
+    with scenarios {
+  drawn = """
+    round  leader    tree  votes  requests
+                     ■ b0
+        1  A         ■ b1      4  r1        ◀ commit B C D  ◁ lock B C D  too soon
+        2  B         ■ b2      4  r2        ◀ commit A  ◁ lock A  too soon
+        3  C silent  │
+        4  D         ● b4      4  r3 r4
+
+    ■ committed   ● certified   ○ proposed   ✕ abandoned
+
+    replica  lock  commit  round  executed  waiting  fetched  pruned
+    A        b2    b2          5         2        0        0       0
+    B        b1    b1          4         1        2        0       0
+    C        b1    b1          4         1        2        0       0
+    D        b1    b1          4         1        2        0       0
+
+    0 of 4 lied, which is fewer than a third. A quorum is 3.
+    Rules switched off: third, consecutive.
+    The honest replicas' committed chains agree.
+    """
+  expect_run("-r 4 --silent 3 --without consecutive --without third --without third", 0, drawn)
+}
+
+test "the full rules stop each of the three attacks" with scenarios {
+  attack = each(
+    "-r 7 --withhold 3 --cut D:4-7 --propose 5:b0",
+    "-r 5 --withhold 2 --cut C:3-5 --propose 4:b0",
+    "-r 9 --propose 4:b2:B,C --withhold 4-6 --cut C:7-9 --propose 8:b4'",
+  )
+
+  with_tool(() => {
+    ran = run_command(escaped(attack))
+    expect ran.stdout.ends_with("A quorum is 3.\nThe honest replicas' committed chains agree.\n")
+    expect ran.exit_code == 0 and not ran.stdout.contains("too soon")
+  })
+}

@@ -1,4 +1,4 @@
-fn script_for(line: Str) -> Script { cli.parse<Options>("hotstuff", line.words().list()).script() }
+import ./fixtures { script_for }
 
 test "leaders are scripted by round, by range or by name" {
   script = script_for("-r 9 --silent 2-3 --two-faced D --stale 5 --two-faced 4")

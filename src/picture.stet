@@ -21,6 +21,7 @@ type Picture {
   chronicle: read Chronicle,
   blocks: List<Block>,  // Every proposal, oldest first.
   fates: Map<BlockId, Fate>,
+  decided: Set<BlockId>,
   carriers: Map<Request, BlockId>,  // The latest block that has each request and isn't abandoned.
 }
 
@@ -33,7 +34,8 @@ pub fn draw(script: Script, cluster: Cluster, chronicle: Chronicle) -> Text {
     for request in block.requests { carriers[request] = block.id }
   }
 
-  picture = Picture { script, cluster, chronicle, blocks, fates, carriers }
+  decided = decided_by_full_rules(blocks, chronicle, cluster)
+  picture = Picture { script, cluster, chronicle, blocks, fates, decided, carriers }
   legend = Fate.all.map(fate => "{fate.mark} {fate.name}").join("   ")
   "{picture.tree()}\n{legend}\n\n{picture.replicas()}\n{verdict(cluster)}"
 }
@@ -55,7 +57,7 @@ fn fates_of(blocks: [Block], cluster: Cluster) -> Map<BlockId, Fate> {
       :committed
     } else if has_committed_child.has(block.parent()) or fates[block.parent()] == :abandoned {
       :abandoned
-    } else if vote_count(block.id, cluster) >= cluster.notary.committee.quorum() {
+    } else if has_quorum(block.id, cluster) {
       :certified
     } else {
       :proposed
@@ -63,6 +65,26 @@ fn fates_of(blocks: [Block], cluster: Cluster) -> Map<BlockId, Fate> {
   }
 
   fates
+}
+
+// Genesis, each first of three certified blocks in consecutive rounds, and the ancestors of those.
+fn decided_by_full_rules(blocks: [Block], chronicle: Chronicle, cluster: Cluster) -> Set<BlockId> {
+  var decided = Set.of([genesis_id])
+  for block in reverse blocks {
+    if decided.has(block.id) {
+      decided.add(block.parent())
+    } else if chronicle.proposals.get(block.parent()) is some(parent) {
+      // A block's ancestors are all certified, and each is from an earlier round than the next.
+      first = parent.parent()
+      if first.round == block.round() - 2 and has_quorum(block.id, cluster) { decided.add(first) }
+    }
+  }
+
+  decided
+}
+
+fn has_quorum(block: BlockId, cluster: Cluster) -> Bool {
+  vote_count(block, cluster) >= cluster.notary.committee.quorum()
 }
 
 fn vote_count(block: BlockId, cluster: Cluster) -> Int {
@@ -134,6 +156,7 @@ fn Picture.remarks(self, block: Block) -> Text {
 
   ignorers = (@chronicle.lock_ignorers.get(block.id) else []).filter(id => not @cluster.is_liar[id])
   if not ignorers.is_empty() { remarks.push("lock ignored by {names.replicas(ignorers)}") }
+  if @fates[block.id] == :committed and not @decided.has(block.id) { remarks.push("too soon") }
   remarks.join("  ")
 }
 

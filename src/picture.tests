@@ -1,4 +1,5 @@
 import ./committee { Committee }
+import ./fixtures { Picks, four_without, rule_subsets, script_for, set_leader }
 import ./script { Conduct }
 import ./simulation
 
@@ -10,6 +11,10 @@ fn drawing(size: Int, rounds: Int, misconduct: [(Round, Conduct)], seed: Int = 1
     seed,
   }
 
+  drawing_of(script)
+}
+
+fn drawing_of(script: Script) -> Text {
   var chronicle = Chronicle {}
   cluster = simulation.run(script, (_, observation) => chronicle.record(observation))
   draw(script, cluster, chronicle)
@@ -99,4 +104,65 @@ test "a replica counts requests as waiting while the highest certificate is on a
 
   // F has committed b1', which rules out b4'. It has executed none of the five, and all five wait.
   expect drawn.contains("F         b2    b1'         6         0        5 ")
+}
+
+test "a round's labels come in order" {
+  drawn = drawing_of(script_for("--cut A,B:4 --withhold 4 --propose 4:b3'"))
+  expect drawn.contains(
+    "D scripted (no certificate for b3') (liars withhold) (A B cut off) (stuck)"
+  )
+}
+
+test "the remarks on rules that are off follow the others, and leave the liars out" {
+  script = script_for("-r 6 --silent 2 --silent 4 --stale 5 --without lock --without third")
+  expect drawing_of(script).contains("◀ commit C  ◁ lock C  lock ignored by B C D  too soon\n")
+}
+
+test "the rules that are off are named in a fixed order" {
+  drawn = drawing_of(script_for("--without consecutive --without third --without lock"))
+  expect drawn.contains("\nRules switched off: lock, third, consecutive.\n")
+}
+
+// Whether the block, or a descendant, is the first of three certified ones in consecutive rounds.
+fn has_three_chain(id: BlockId, blocks: [Block], certified: [BlockId]) -> Bool {
+  for second in blocks {
+    if second.parent() != id { continue }
+    if has_three_chain(second.id, blocks, certified) { return true }
+    for third in blocks {
+      is_chain = third.parent() == second.id
+        and second.round() == id.round + 1
+        and third.round() == id.round + 2
+      if is_chain and [id, second.id, third.id].all(link => certified.has(link)) { return true }
+    }
+  }
+
+  false
+}
+
+test "a commit is marked too soon just when no three in a row decide it" (
+  leaders: [Conduct?; 12],
+  picks: [Picks; 12],
+  trouble: u8,
+) {
+  for dropped in rule_subsets {
+    var script = Script { committee: four_without(dropped), rounds: 12, late: trouble % 32 }
+    for at, conduct in leaders {
+      set_leader(edit script, at + 1, conduct else :honest, picks[at])
+    }
+
+    var chronicle = Chronicle {}
+    cluster = simulation.run(script, (_, observation) => chronicle.record(observation))
+    blocks = chronicle.proposals.values()
+    certified = chronicle.proposals.keys().filter(id => vote_count(id, cluster) >= 3)
+    rows = draw(script, cluster, chronicle).lines()
+    expect not rows[1].contains("too soon")
+    for block in blocks {
+      row = rows.first_where(
+        line => line.words().first_where(word => word.starts_with("b")) == block.id.text()
+      ) else panic("every block is drawn")
+      is_early = row.contains("■") and not has_three_chain(block.id, blocks, certified)
+      expect row.ends_with("too soon") == is_early
+      if is_early { expect dropped.has(:third) or dropped.has(:consecutive) }
+    }
+  }
 }

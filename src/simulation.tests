@@ -1,10 +1,8 @@
-import cli
 import ./block { Block, BlockId, Certificate, Vote, genesis_certificate, genesis_id }
 import ./committee { Committee }
-import ./fixtures { Picks, four, requests }
+import ./fixtures { Picks, four, requests, script_for, set_leader }
 import ./message { Timeout }
 import ./names
-import ./options { Options }
 import ./script { Conduct, Cut, Span }
 
 data Outcome { cluster: Cluster, seen: List<Observation> }
@@ -165,8 +163,6 @@ test "the tree keeps growing even if everyone is two-faced" {
   expect outcome.seen.any(seen => seen is :acted(3, :send(_, :proposal(_))))
 }
 
-fn script_for(line: Str) -> Script { cli.parse<Options>("hotstuff", line.words().list()).script() }
-
 // Each block of a round that a liar sent, with its parent and its recipient.
 fn Outcome.shown(self, round: Round) -> List<Text> {
   @seen.filter_map(seen => {
@@ -238,12 +234,6 @@ test "a run ends even if its last fetches take seconds" {
   expect run_ended - rounds_ended > patience * 2
 }
 
-fn Script.set_leader(edit self, round: Round, conduct: Conduct, picks: Picks) {
-  @misconduct[round] = conduct
-  if conduct == :scripted { @proposals[round] = picks.proposals(round, @committee.size) }
-  if picks.withholds { @withheld.add(round) }
-}
-
 type Seats = Int where 1 <= it <= 10
 const stormy_rounds = 12
 
@@ -259,7 +249,7 @@ data Storm {
 fn Storm.script(self, rounds: Int) -> Script {
   var script = Script { ..with_leaders(@size, rounds, []), seed: @seed }
   for round in 1..=stormy_rounds {
-    script.set_leader(round, @leaders[round - 1], @picks[round - 1])
+    set_leader(edit script, round, @leaders[round - 1], @picks[round - 1])
     if 3 * script.liars().size >= @size { script.misconduct[round] = :honest }
     if @sides[round - 1] is some(bits) {
       script.cuts.push(
@@ -316,7 +306,7 @@ test "under any leaders, a silent one sends nothing, and each vote is sent once 
   seed: Int,
 ) {
   var script = Script { ..with_leaders(size, stormy_rounds, []), late, seed }
-  for at, conduct in leaders { script.set_leader(at + 1, conduct, picks[at]) }
+  for at, conduct in leaders { set_leader(edit script, at + 1, conduct, picks[at]) }
   outcome = play(script)
   expect outcome.broken_silences(script) == []
 
@@ -352,7 +342,7 @@ test "requests keep committing while fewer than a third are faulty" (
   for round in 1..=30 {
     if (withheld >> round) & 1 == 1 { script.withheld.add(round) }
     if culprits.has((round - 1) % size) {
-      script.set_leader(round, habits[round % 3], picks[round % 3])
+      set_leader(edit script, round, habits[round % 3], picks[round % 3])
     }
   }
 
