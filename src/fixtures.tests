@@ -44,6 +44,13 @@ pub fn script_for(line: Str) -> Script {
   cli.parse<Options>("hotstuff", line.words().list()).script()
 }
 
+// These split the honest replicas without `lock`, `third` and `consecutive`, in that order.
+pub const attacks: List<Text> = [
+  "-r 7 --withhold 3 --cut D:4-7 --propose 5:b0",
+  "-r 5 --withhold 2 --cut C:3-5 --propose 4:b0",
+  "-r 9 --propose 4:b2:B,C --withhold 4-6 --cut C:7-9 --propose 8:b4'",
+]
+
 // Generated choices for a round: a scripted leader's one or two blocks, and whether the liars
 // withhold their votes. An audience has a bit for each replica.
 pub data Pick { parent: u8, audience: u16 }

@@ -1,5 +1,6 @@
 import server/scenarios { run_command }
-import ./fixtures { Picks }
+import ./fixtures { Picks, attacks }
+import ./rules { Rule }
 import ./script { Conduct }
 
 fn with_tool(scene: fn()) { scenarios.run(main, autostart: false, scene) }
@@ -77,6 +78,7 @@ test "any script can be run and drawn, however many lie" (
   size: Seats,
   leaders: [Conduct; 10],
   picks: [Picks; 10],
+  dropped: [Rule?; 3],
   trouble: u8,
   seed: Int,
 ) with scenarios {
@@ -95,12 +97,15 @@ test "any script can be run and drawn, however many lie" (
     }
   }
 
-  with_tool(() => {
-    ran = run_command(escaped(arguments))
-    is_split = ran.stdout.contains("CONFLICT")
-    expect ran.stderr == "" and ran.exit_code == if is_split { 1 } else { 0 }
-    if is_split { expect ran.stdout.contains("a third or more") }
-  })
+  switches = dropped.filter_map(rule => " --without {try rule}").join("")
+  with_tool(
+    () => for extra in ["", switches[..]] {
+      ran = run_command(escaped(arguments + extra))
+      is_split = ran.stdout.contains("CONFLICT")
+      expect ran.stderr == "" and ran.exit_code == if is_split { 1 } else { 0 }
+      if is_split and extra == "" { expect ran.stdout.contains("a third or more") }
+    }
+  )
 }
 
 fn expect_run(arguments: Str, exit_code: Int, drawn: Str) {
@@ -285,14 +290,8 @@ test "each rule that's off is named once, and a commit may be too soon with no c
 }
 
 test "the full rules stop each of the three attacks" with scenarios {
-  attack = each(
-    "-r 7 --withhold 3 --cut D:4-7 --propose 5:b0",
-    "-r 5 --withhold 2 --cut C:3-5 --propose 4:b0",
-    "-r 9 --propose 4:b2:B,C --withhold 4-6 --cut C:7-9 --propose 8:b4'",
-  )
-
   with_tool(() => {
-    ran = run_command(escaped(attack))
+    ran = run_command(escaped(each(attacks)))
     expect ran.stdout.ends_with("A quorum is 3.\nThe honest replicas' committed chains agree.\n")
     expect ran.exit_code == 0 and not ran.stdout.contains("too soon")
   })

@@ -1,8 +1,9 @@
 import ./block { Block, BlockId, Certificate, Vote, genesis_certificate, genesis_id }
 import ./committee { Committee }
-import ./fixtures { Picks, four, requests, script_for, set_leader }
+import ./fixtures { Picks, attacks, four, requests, rule_subsets, script_for, set_leader }
 import ./message { Timeout }
 import ./names
+import ./rules { Rules }
 import ./script { Conduct, Cut, Span }
 
 data Outcome { cluster: Cluster, seen: List<Observation> }
@@ -263,14 +264,27 @@ fn Storm.script(self, rounds: Int) -> Script {
 
 // Checks the rules on what was sent and committed, without the replicas' own bookkeeping.
 fn Outcome.check_rules(self, script: Script) {
-  for id in @cluster.honest() {
-    replica = @cluster.replicas[id]
-    for other in @cluster.honest() {
-      for height, block in @cluster.replicas[other].ledger.blocks {
-        if replica.ledger.blocks.get(height) is some(own) { expect own == block }
+  expect not @has_fork()
+  @check_each_replica(script)
+}
+
+fn Outcome.has_fork(self) -> Bool {
+  chains = @cluster.honest().map(id => @cluster.replicas[id].ledger.blocks)
+  for ours in chains {
+    for theirs in chains {
+      for height, block in theirs {
+        if ours.get(height) is some(own) and own != block { return true }
       }
     }
+  }
 
+  false
+}
+
+// These hold whichever rules are switched off.
+fn Outcome.check_each_replica(self, script: Script) {
+  for id in @cluster.honest() {
+    replica = @cluster.replicas[id]
     var last_voted = 0
     for seen in @seen {
       if seen is :acted(actor, :send(_, :vote(block))) and actor == id {
@@ -289,6 +303,24 @@ fn Outcome.check_rules(self, script: Script) {
 test "the rules hold in any storm, on any network" (storm: Storm, loss: Percent, late: Percent) {
   script = Script { ..storm.script(16), loss, late }
   play(script).check_rules(script)
+}
+
+fn check_under_any_rules(take script: Script) {
+  for dropped in rule_subsets {
+    script.committee.rules = Rules.without(dropped)
+    outcome = play(script)
+    outcome.check_each_replica(script)
+    expect (outcome.cluster.conflict() is not none) == outcome.has_fork()
+    if dropped.is_empty() { expect not outcome.has_fork() }
+  }
+}
+
+test "whatever is switched off, a storm breaks no other rule" (storm: Storm, late: Percent) {
+  check_under_any_rules(Script { ..storm.script(16), late })
+}
+
+test "whatever is switched off, a run goes on after an attack, and breaks no other rule" {
+  check_under_any_rules(Script { ..script_for(each(attacks)), rounds: 20, seed: each(1..=5) })
 }
 
 test "soon after a storm, everyone has committed all of its requests" (storm: Storm) {
@@ -351,7 +383,15 @@ test "requests keep committing while fewer than a third are faulty" (
   expect not outcome.seen.any(seen => seen is :stuck(_))
 
   // Each turn of the leaders has three honest ones in a row, and the last three rounds are open.
-  for id in outcome.cluster.honest() { expect outcome.executed(id).size >= 30 - 3 - (size - 1) }
+  // A scripted leader of the last round can keep one more certificate from a replica.
+  open = if script.conduct(30) == :scripted { 4 } else { 3 }
+  for id in outcome.cluster.honest() { expect outcome.executed(id).size >= 30 - open - (size - 1) }
+}
+
+test "a replica that a scripted leader leaves out catches up in the next round" {
+  script = script_for("-r 8 --silent 4 --propose 8:b7:A,C")
+  expect play(script).chain(1) == "b1"
+  expect play(Script { ..script, rounds: 9 }).chain(1) == "b1 b2 b3 b5 b6 b7"
 }
 
 // What a liar might send to get in the way of a genuine proposal, beyond what a script can ask for.

@@ -24,3 +24,7 @@ check 0 '■ b49997' --rounds 50000 --two-faced D
 check 0 '■ b197' --replicas 100 --rounds 200 --two-faced 1-33 --silent AX
 check 0 '◀ commit B C D' --rounds 10000 --cut D:1-9990
 check 0 'r60001..r80000 moved to b5' --requests 20000 --two-faced 4
+
+check 1 'CONFLICT: B and D' --rounds 1000 --withhold 3 --cut D:4-7 --propose 5:b0 --without lock
+check 0 '■ b19998' --rounds 20000 --two-faced D --withhold 1-20000 --without third
+check 0 "■ b19996'" --rounds 20000 $(seq 4 4 20000 | awk '{ print "--propose=" $1 ":b" $1 - 1 }')
