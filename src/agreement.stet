@@ -58,6 +58,23 @@ pub proof fn nobody_honest_votes_twice(cluster: Cluster, voter: Size, a: BlockId
   claim a == b or a.round != b.round
 }
 
+// Taking locks away leaves the commit rule whole, however many lie.
+pub proof fn commits_take_three_in_a_row(cluster: Cluster, id: Size) {
+  require cluster.notary.committee.rules.third and cluster.notary.committee.rules.consecutive
+  require cluster.is_honest(id) and cluster.replicas[id].ledger.blocks.size > 1
+
+  spec notary = cluster.notary
+  spec first = cluster.replicas[id].ledger.tip()
+  claim any third: BlockId {
+    notary.grandparent_of(third) == first
+      and notary.is_certified(first)
+      and notary.is_certified(notary.parent_of(third))
+      and notary.is_certified(third)
+      and notary.parent_of(third).round == first.round + 1
+      and third.round == first.round + 2
+  }
+}
+
 // More than two thirds have kept to the full rules.
 spec fn is_mostly_honest(notary: Notary, is_liar: [Bool]) -> Bool {
   notary.committee.rules.are_full()

@@ -52,13 +52,23 @@ pub fn Cluster.forge_block(
   take certificate: Certificate,
   take requests: List<Request>,
 ) -> Block {
-  @notary.make_block(round, certificate, requests)
+  spec earlier = @notary
+  block = @notary.make_block(round, certificate, requests)
+  prove every id, replica in @replicas { @is_liar[id] or replica.agrees_with(@notary) } by {
+    still_agrees(replica, earlier, @notary)
+  }
+
+  block
 }
 
 pub fn Cluster.sign_as_liar(edit self, vote: Vote) {
   require 0 <= vote.voter < @is_liar.size and @is_liar[vote.voter]
 
+  spec earlier = @notary
   @notary.sign(vote)
+  prove every id, replica in @replicas { @is_liar[id] or replica.agrees_with(@notary) } by {
+    still_agrees(replica, earlier, @notary)
+  }
 }
 
 pub fn Cluster.liars(self) -> List<ReplicaId> { @notary.committee.ids().filter(id => @is_liar[id]) }

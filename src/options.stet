@@ -77,6 +77,11 @@ pub fn Mismatch.message(self) -> Text {
 }
 
 pub fn Options.script(self) -> Script {
+  // Nothing but --without takes a rule away.
+  claim if succeeds {
+    every rule: Rule { result.committee.rules.has(rule) == not @without.has(rule) }
+  }
+
   for cut in @cut {
     @check_round(cut.rounds.last)
     for id in cut.group { @check_replica(id) }
