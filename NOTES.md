@@ -24,9 +24,9 @@ These hold under any script. Only `--without` loosens any: `lock` lifts rule 3, 
 - A replica locks a certified block's parent, whether or not it goes on to vote. It votes only in its current round, and only once it holds the block's ancestors.
 - A replica counts votes only for blocks of later rounds than its highest certificate. It fetches only for that certificate and for its round's proposal.
 - Clients send each request to every replica, and a leader takes all that are waiting. A replica doesn't adopt a request that it has only seen in a block.
-- If a replica's highest certificate is on a branch that its own commit has ruled out, which takes a third or more lying, all of its pending requests wait. It proposes nothing until a newer certificate is on its own branch.
+- If a replica's highest certificate is on a branch that its own commit has ruled out, which takes a third or more lying or a rule switched off, all of its pending requests wait. It proposes nothing until a newer certificate is on its own branch.
 - A silent leader sends nothing while it's in its round, and isn't counted as a liar. One two-faced, stale or scripted round makes a replica a liar for the whole run, even if it never gets to propose.
-- A two-faced leader shows its real block to the first half of the honest replicas, rounded down, and an empty one, such as b4', to the rest. If the leader before had both faces certified, it extends both.
+- A two-faced leader shows its real block to the first half of the honest replicas, rounded down, and an empty one, such as b4', to the rest. If its real block extends a face of the leader before, and both faces were certified, it extends both.
 - A stale leader proposes an empty block two certificates back. Every liar votes for every two-faced, stale or scripted block, whoever it's sent to. One that's being silent when the block is made answers it later, by the honest rules.
 - When a scripted leader would have proposed, it sends an empty block for each `--propose` of its round, once to each replica named and to itself. They're named b4', b4'' and so on, in the order given, and may arrive in any order.
 - It has a parent's certificate if that's b0, or if a quorum has voted for it by then. If it lacks any, it proposes nothing, and its label names the first. One that never gets to propose has no such label.

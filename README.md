@@ -1,6 +1,6 @@
 # A Pipeline of Certificates
 
-A readable model of chained HotStuff. Replicas A, B, C and so on lead in turn, on a simulated network. You script which leaders are silent or two-faced, and it draws the tree of blocks with its locks and commits.
+A readable model of chained HotStuff. Replicas A, B, C and so on lead in turn, on a simulated network. You script which leaders are silent or two-faced, or an attack of your own, and it draws the tree of blocks with its locks and commits.
 
 ```
 $ stet build
@@ -46,6 +46,88 @@ C showed b3 to one replica and b3' to the others. b3' was certified, so A fetche
 
 `--help` lists the options. The exit code is 0 if the honest replicas agree, 1 for a conflict and 2 for a wrong option.
 
+A long stall costs time and memory in proportion to the square of its length, since a replica reads its whole uncommitted branch in each round, and each proposal has every waiting request. `-n 3 --silent C -r 8000` takes 5 s, and `--silent 1-20000 -r 20005` takes 1.5 GB. A replica on the losing side of a conflict is stalled for the rest of the run. If liars who make a quorum by themselves scatter a hidden branch among them, fetching it costs the cube of its length, which is most of a minute for 1,600 blocks.
+
+## Why each rule is there
+
+Three options script an attack, and take away the rule that stops it. Each can be repeated.
+
+| Option | What it does |
+|-|-|
+| `--propose 4:b2:B,C` | Round 4's leader lies, and sends B, C and itself an empty block on b2. Without `:B,C` it goes to everyone. If no quorum has voted for b2 by then, the leader proposes nothing. Quote a parent such as `b4'` for the shell. |
+| `--withhold 4-6` | The liars vote for those rounds' blocks but tell nobody. A lying leader can still put those votes in a certificate. |
+| `--without lock` | Locks still move, but never stop a vote. |
+| `--without third` | Two certified blocks, parent and child, commit the first. |
+| `--without consecutive` | The blocks that make a commit may be from any rounds. |
+
+The picture says "lock ignored by" where honest voters' locks would have refused a block, and "too soon" where the full commit rule wouldn't have committed one. Each attack below has just one liar in four. Leave out `--without` to see it fail.
+
+### The lock
+
+```
+$ tmp/main -r 7 --withhold 3 --cut D:4-7 --propose 5:b0 --without lock
+round  leader                  tree    votes  requests
+                               ■ b0
+    1  A                       ├─■ b1      4  r1        ◀ commit D
+    2  B                       │ ● b2      4  r2        ◁ lock D
+    3  C (liars withhold)      │ ● b3      4  r3
+    4  D (D cut off)           │ ○ b4      1  r4
+    5  A scripted (D cut off)  ■ b5'       3            ◀ commit B C  lock ignored by B C
+    6  B (D cut off)           ● b6        3  r1..r6    ◁ lock B C
+    7  C (D cut off)           ● b7        3  r7
+…
+Rules switched off: lock.
+CONFLICT: B and D have committed different chains.
+```
+
+D collects the certificate for b3, commits b1 and is cut off. A withholds its vote, so B and C can't make that certificate for themselves. A then starts again from b0, and they follow it.
+
+With the full rules, B and C locked b1 when they voted for b3, so they refuse b5'. Whenever anyone commits a block, a quorum has cast the vote that locks it, and every other quorum has an honest member of that one.
+
+### The third certificate
+
+```
+$ tmp/main -r 5 --withhold 2 --cut C:3-5 --propose 4:b0 --without third
+round  leader                  tree    votes  requests
+                               ■ b0                     ◀ commit A  ◁ lock A
+    1  A                       ├─■ b1      4  r1        ◀ commit C  ◁ lock C  too soon
+    2  B (liars withhold)      │ ● b2      4  r2
+    3  C (C cut off)           │ ○ b3      1  r3
+    4  D scripted (C cut off)  ■ b4'       3            ◀ commit B  ◁ lock B  too soon
+    5  A (C cut off)           ● b5        3  r1..r5
+…
+Rules switched off: third.
+CONFLICT: B and C have committed different chains.
+```
+
+C collects the certificate for b2, commits b1 and is cut off. A and B never saw that certificate, so they're still locked on b0, and nothing keeps them from voting for b4'.
+
+With the full rules, the second certificate only locks b1, and C has promised nothing. The third shows that a quorum has seen the second and locked b1 too, so only then is b1 committed.
+
+### Consecutive rounds
+
+```
+$ tmp/main -r 9 --propose 4:b2:B,C --withhold 4-6 --cut C:7-9 --propose "8:b4'" --without consecutive
+round  leader                       tree     votes  requests
+                                    ■ b0
+    1  A                            ■ b1         4  r1
+    2  B                            ■ b2         4  r2        ◀ commit A  too soon
+    3  C                            ├─■ b3       4  r3        ◀ commit C  too soon
+    4  D scripted (liars withhold)  ■ │ b4'      3            ◀ commit B  ◁ lock A  too soon
+    5  A (liars withhold)           │ ● b5       4  r4 r5     ◁ lock C
+    6  B (liars withhold)           │ ● b6       4  r6
+    7  C (C cut off)                │ ○ b7       1  r7
+    8  D scripted (C cut off)       ● b8'        3            ◁ lock B
+    9  A (C cut off)                ● b9         3  r3..r9
+…
+Rules switched off: consecutive.
+CONFLICT: B and C have committed different chains.
+```
+
+B and C vote for b4', and D withholds the vote that certifies it. The others build b5 and b6 on b3, so C commits b3, and is cut off. A and B are locked on b3, but D now shows its certificate for b4', which is newer and so opens their locks.
+
+With the full rules, b3, b5 and b6 commit nothing, since round 4 may hide such a certificate. Three consecutive rounds leave no gap for one, as no round can certify two blocks.
+
 ## Reading the model
 
 | In src/ | What it has |
@@ -53,23 +135,23 @@ C showed b3 to one replica and b3' to the others. b3' was certified, so A fetche
 | replica.stet | What a replica does with each event. Start here, with block.stet and message.stet beside it. |
 | voter.stet, ledger.stet | The voting rules and the commit rule, which safety rests on. |
 | tree.stet, pool.stet, tally.stet, pacemaker.stet | Pruning, waiting requests, making certificates, and changing rounds. |
-| committee.stet, notary.stet | Quorums and leaders, and ideal hashes and signatures. |
+| committee.stet, rules.stet, notary.stet | Quorums and leaders, which rules are in force, and ideal hashes and signatures. |
 | cluster.stet, agreement.stet | All the replicas together, the verdict, and the proof that they agree. |
 | replica_proofs.stet | The terms that a replica's claims use, and the proof that abandoned requests wait. |
 | script.stet, simulation.stet, adversary.stet | The faults, the network and the scripted liars. |
 
 ## What's proved
 
-These hold of the code that runs, for any number of replicas, whatever messages arrive in whatever order, and whatever the liars sign. They assume ideal cryptography, and replicas that never forget their state.
+These hold of the code that runs, for any number of replicas, whatever messages arrive in whatever order, and whatever the liars sign. They assume ideal cryptography, and replicas that never forget their state. They hold whatever is switched off, except where they name the rules that they need. The parsed options give a run every rule that `--without` doesn't name, and a run's rules never change.
 
 **Agreement**
-- With fewer than a third lying, honest replicas' committed chains never conflict: one always begins the other. So do their lists of executed requests.
+- With **the full rules** and fewer than a third lying, honest replicas' committed chains never conflict: one always begins the other. So do their lists of executed requests.
 - However many lie, the comparison behind the verdict finds a conflict exactly when two honest replicas' chains have forked, at any height, and it names two that have. Turning that into the last line and the exit code is only tested.
 
 **Votes and commits**
 - An honest replica never signs two blocks of one round.
-- It votes only in its current round, and only for a child of its locked block or a block whose certificate is newer than its lock. Its lock only moves forward.
-- Its committed chain is made of certified blocks, and ends at genesis or at the first of three certified blocks in consecutive rounds. It never undoes a commit. That it locks and commits as soon as it holds the certificates and their branch is only tested.
+- It votes only in its current round, and its lock only moves forward. With **`lock`**, it votes only for a child of its locked block or a block whose certificate is newer than its lock. Without that rule, its lock is never its reason to refuse.
+- Its committed chain is made of certified blocks, and it never undoes a commit. With **`third` and `consecutive`**, the chain ends at genesis or at the first of three certified blocks in consecutive rounds. Without `third` that's two blocks, and without `consecutive` any rounds. That it locks and commits as soon as it holds the certificates and their branch is only tested.
 
 **Requests**
 - A replica has executed exactly the requests in its committed blocks, once each and in their order.
@@ -83,6 +165,8 @@ These hold of the code that runs, for any number of replicas, whatever messages 
 
 ## What's only tested
 
-The proofs don't say that anything is ever proposed, voted for or committed, that leaders take turns, or that a run ends. Tests with generated scripts check that commits keep coming with fewer than a third faulty, that everyone catches up once faults end, and that no request is committed twice. They try the scripted liars, one that sends junk ahead of every proposal, and liars who choose which replicas hear their proposals, certificates and timeouts, and when. That isn't every way to lie.
+The proofs don't say that anything is ever proposed, voted for or committed, that leaders take turns, or that a run ends. Tests with generated scripts check that, under the full rules, commits keep coming with fewer than a third faulty, that everyone catches up once faults end, and that no request is committed twice. They try the scripted liars, one that sends junk ahead of every proposal, and liars who choose which replicas hear their proposals, certificates and timeouts, and when. That isn't every way to lie.
 
-Fetching, which blocks are pruned, the network, the scripted liars, the options and the drawing are tested too. Code outside a replica isn't proved never to panic. That a stuck round ends within another second is checked on every run.
+The three attacks above are tested with and without their rules. They and the generated scripts also run with every combination of rules switched off, to check that each run ends and breaks no other rule. "Too soon" is compared with a slow model.
+
+Fetching, which blocks are pruned, the network, the scripted liars and their withheld votes, the options and the drawing are tested too. Code outside a replica isn't proved never to panic. That a stuck round ends within another second is checked on every run.
