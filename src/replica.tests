@@ -141,7 +141,7 @@ test "its lock and its commit depend on what it has seen, and not on the order" 
 }
 
 // The round that's committed next. Weaker rules may decide rival blocks, and then an earlier commit
-// wins, or else the newest certificate does.
+// wins, or else the newest certificate's branch does.
 fn Evidence.commit_after(self, earlier: Round, tree: [Block], dropped: [Rule]) -> Round {
   var commit = earlier
   links = if dropped.has(:third) { 1 } else { 2 }
@@ -151,9 +151,10 @@ fn Evidence.commit_after(self, earlier: Round, tree: [Block], dropped: [Rule]) -
       path.push(tree[oldest].parent().round)
     }
 
-    first = path.get(links) else continue
-    is_decided = dropped.has(:consecutive) or first == top - links
-    if is_decided and path[links..].has(commit) { commit = first }
+    for at in links..path.size {
+      is_decided = dropped.has(:consecutive) or path[at] == path[at - links] - links
+      if is_decided and path[at..].has(commit) { commit = path[at] }
+    }
   }
 
   commit
@@ -172,6 +173,14 @@ test "under any rules, it commits just what they decide, and never undoes that" 
       expect bench.replica.ledger.tip().round == commit
     }
   }
+}
+
+test "of two rivals that are decided at once, it commits the one that it will build on" {
+  var bench = Bench.without([:third])
+  newest = grow(edit bench.notary, [1, 2, 3, 7, 8])
+  rival = grow(edit bench.notary, [4, 5, 6])
+  _ = bench.handle(:message(1, :blocks(rival + newest)))
+  expect bench.replica.ledger.tip() == newest[1].id
 }
 
 test "votes that are repeated in timeouts make a certificate" {
