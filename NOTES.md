@@ -1,10 +1,10 @@
 # Notes
 
 ## Open questions
-None.
+- Should a restart ever lose the replica's last vote and its lock? The ticket has it come back "from its committed chain and its pending requests", and lists those two as neither kept nor lost. Without them it could break rules 2 and 3, and so rule 1, while it still counts as honest. So it keeps both, even under `--without`.
 
 ## Rules that must always hold
-These hold under any script. Only `--without` loosens any: `lock` lifts rule 3, `third` and `consecutive` change which blocks rule 4 asks for, and each gives up rules 1 and 6, which rest on those.
+These hold under any script, and across a restart. Only `--without` loosens any: `lock` lifts rule 3, `third` and `consecutive` change which blocks rule 4 asks for, and each gives up rules 1 and 6, which rest on those.
 
 1. With fewer than a third of the replicas lying, honest replicas' committed chains never conflict.
 2. A replica votes at most once in a round.
@@ -24,7 +24,7 @@ These hold under any script. Only `--without` loosens any: `lock` lifts rule 3, 
 - A replica locks a certified block's parent, whether or not it goes on to vote. It votes only in its current round, and only once it holds the block's ancestors.
 - A replica counts votes only for blocks of later rounds than its highest certificate. It fetches only for that certificate and for its round's proposal.
 - Clients send each request to every replica, and a leader takes all that are waiting. A replica doesn't adopt a request that it has only seen in a block.
-- If a replica's highest certificate is on a branch that its own commit has ruled out, which takes a third or more lying or a rule switched off, all of its pending requests wait. It proposes nothing until a newer certificate is on its own branch.
+- If a replica's highest certificate is on a branch that its own commit has ruled out, which takes a third or more lying, a rule switched off or a restart, all of its pending requests wait. It proposes nothing until a newer certificate is on its own branch.
 - A silent leader sends nothing while it's in its round, and isn't counted as a liar. One two-faced, stale or scripted round makes a replica a liar for the whole run, even if it never gets to propose.
 - A two-faced leader shows its real block to the first half of the honest replicas, rounded down, and an empty one, such as b4', to the rest. If its real block extends a face of the leader before, and both faces were certified, it extends both.
 - A stale leader proposes an empty block two certificates back. Every liar votes for every two-faced, stale or scripted block, whoever it's sent to. One that's being silent when the block is made answers it later, by the honest rules.
@@ -34,6 +34,10 @@ These hold under any script. Only `--without` loosens any: `lock` lifts rule 3, 
 - Without `lock`, locks move but never stop a vote, and a branch that a replica's own commit has ruled out is still refused. Without `third`, two certified blocks commit the first. Without `consecutive`, their rounds don't matter. Liars' replicas lose the rule too.
 - "lock ignored by" names the honest voters whose locks would have refused a block. "too soon" marks a committed block, other than b0, if neither it nor a descendant, even an abandoned one, is the first of three certified blocks in consecutive rounds, by the votes drawn. The trace has no line for these, or for a missing certificate.
 - A script may have a third or more lying, to show what breaks. It's refused if it gives a round two kinds of leader, names a round or a replica that the run lacks, has a parent that isn't from an earlier round or isn't spelled as it would be drawn, or withholds votes with no liar.
+- `--restart` restarts one honest replica once, just after it votes for a block of that round. It first finishes with the message that led to the vote, so the trace may show it lock or time out between the vote and "B restarts". With no such vote there's no restart and no label.
+- A restart keeps the committed chain, the executed and pending requests, the last vote, the lock, the round and its timer, and that the replica has proposed in that round. All else is as in a new replica: its highest certificate is b0's, it may ask again for a block that it had asked for, and it may time out early in a round that it had timed out in. It fetches nothing until a certificate or a proposal calls for it.
+- The blocks that a restart loses don't count under pruned. One that's fetched again counts under fetched, and under pruned if a commit then rules it out.
+- A restart is refused if it's the second, is of a liar or of the only replica, or names a round or a replica that the run lacks. A silent leader may restart.
 - A message takes 6 to 10 ms, or up to 300 ms if it's late. A round times out after 100 ms, with no backoff. The same options always give the same run.
 - So that liars can't leave some replicas behind, a replica times out early once a third or more have timed out in its round. If a certificate takes it into a round that another leads, it passes that on to everyone, unless the round's proposal has it.
 - A cut's rounds are those of the replica that's furthest ahead.
