@@ -19,6 +19,7 @@ pub type Event =
   | request(Request)
   | message(from: ReplicaId, message: Message)
   | timer(Round)
+  | restart
 
 pub type Action =
   | send(to: ReplicaId, message: Message)
@@ -36,4 +37,5 @@ pub type Report =
   | locked(BlockId)
   | committed(Block)
   | pruned(Block)
+  | restarted(Round)
   | no_certificate(round: Round, parent: BlockId)  // Why a scripted leader proposed nothing.

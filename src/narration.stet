@@ -42,6 +42,7 @@ fn reporting(report: Report) -> Text? {
     :locked(block) => "locks {block}"
     :committed(block) => "commits {with_requests(block)}"
     :pruned(block) => "prunes {with_requests(block)}"
+    :restarted(_) => "restarts"
     :voted_against_lock(_) | :no_certificate(_, _) => none  // The picture shows these.
   }
 }

@@ -4,7 +4,7 @@ import ./committee { Committee }
 
 pub type Pacemaker {
   pub readonly committee: Committee,
-  pub readonly round: Round = 0,
+  pub readonly round: Round,
   timed_out: List<Round>,  // The latest round that each replica has given up on.
   ranked: List<Round>,     // The same rounds in order, so that no message has to sort them.
 }
@@ -12,9 +12,9 @@ pub type Pacemaker {
   claim @ranked.is_sorted() and is_permutation(@ranked, @timed_out)
   claim every method { @round >= old @round }
 
-pub fn Pacemaker.new(committee: Committee) -> Pacemaker {
+pub fn Pacemaker.new(committee: Committee, round: Round = 0) -> Pacemaker {
   none_yet = List.filled(committee.size, 0)
-  Pacemaker { committee, timed_out: none_yet, ranked: none_yet }
+  Pacemaker { committee, round, timed_out: none_yet, ranked: none_yet }
 }
 
 pub fn Pacemaker.add_timeout(edit self, from: ReplicaId, round: Round) {

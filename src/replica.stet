@@ -95,6 +95,10 @@ pub fn Replica.handle(edit self, event: Event, edit notary: Notary) -> List<Acti
       @pool.submit(request)
       return out
     }
+    :restart => {
+      @restart()
+      return [:report(:restarted(@round()))]
+    }
   }
 
   earlier_lock = @voter.lock
@@ -106,6 +110,19 @@ pub fn Replica.handle(edit self, event: Event, edit notary: Notary) -> List<Acti
   prove every action in out { action is not :broadcast(:proposal(_)) }
   @propose(edit notary, edit out)
   out
+}
+
+// Starts again as a new replica would, apart from what has to outlast a reboot. That includes its
+// last vote and its lock, or it could vote twice in a round, or against a block that's committed.
+fn Replica.restart(edit self) {
+  self = Replica {
+    voter: @voter,
+    ledger: @ledger,
+    tree: Tree(@ledger.tip()),
+    pool: @pool,
+    pacemaker: Pacemaker(@pacemaker.committee, @round()),
+    last_proposed: @last_proposed,
+  }
 }
 
 fn Replica.receive(

@@ -341,3 +341,97 @@ test "without locks, a replica leaves its locked branch, but not its committed o
   expect bench.offer(below_lock)
     == [:report(:voted_against_lock(below_lock.id)), :send(0, :vote(below_lock.id))]
 }
+
+fn Bench.restart(edit self) {
+  round = @replica.round()
+  expect @handle(:restart) == [:report(:restarted(round))]
+}
+
+test "a restart keeps the commits and the requests, and the rest is fetched again" {
+  var bench = Bench()
+  for request in requests([1, 2, 9]) { _ = bench.handle(:request(request)) }
+  branch = grow(edit bench.notary, [1, 2, 3, 4, 5, 6])
+  for block in branch[..4] { _ = bench.offer(block) }
+  bench.restart()
+  expect bench.replica.ledger.blocks[1..] == branch[..1] and bench.replica.round() == 4
+  expect bench.replica.tally.highest == genesis_certificate
+  expect branch[1..].all(block => bench.replica.block(block.id) is none)
+
+  // A request that it has executed doesn't wait again, even if the client repeats it.
+  _ = bench.handle(:request(Request { number: 1 }))
+  expect bench.replica.waiting() == requests([2, 9])
+
+  expect bench.offer(branch[5]).has(:broadcast(:fetch(branch[4].id, 1)))
+  actions = bench.handle(:message(1, :blocks(branch[..5])))
+  expect actions.filter(action => action is :report(:committed(_)))
+    == branch[1..3].map(block => Action.report(:committed(block)))
+  expect bench.replica.pool.executed.keys() == requests([1, 2, 3])
+}
+
+test "a restart doesn't win a round's other face a vote" {
+  var bench = Bench()
+  branch = grow(edit bench.notary, [1, 2])
+  other_face = extend(edit bench.notary, branch[0], 2)
+  for block in branch { _ = bench.offer(block) }
+  bench.restart()
+  _ = bench.offer(other_face)
+  expect bench.handle(:message(1, :blocks(branch[..1])))
+    .has(:report(:refused(other_face.id, :already_voted)))
+}
+
+test "a restart doesn't open the lock" {
+  var bench = Bench()
+  for block in grow(edit bench.notary, [1, 2, 3]) { _ = bench.offer(block) }
+  bench.restart()
+  for from in 1..4 { _ = bench.handle(:message(from, timeout_in(3))) }
+  stale = extend(edit bench.notary, genesis, 4)
+  expect bench.offer(stale) == [:report(:refused(stale.id, :locked))]
+}
+
+fn timeout_in(round: Round) -> Message {
+  :timeout(Timeout { round, highest: genesis_certificate, last_vote: genesis_id })
+}
+
+test "a leader that restarts doesn't propose again, and its timer still counts" {
+  var bench = Bench()
+  bench.restart()
+  expect bench.handle(:timer(1)) == [:broadcast(timeout_in(1)), :set_timer(1)]
+}
+
+test "a restart loses the votes that were collected" {
+  var bench = Bench()
+  block = extend(edit bench.notary, genesis, 1)
+  certificate = certify(edit bench.notary, block.id)
+  for from in 1..3 { _ = bench.handle(:message(from, :vote(block.id))) }
+  bench.restart()
+  expect bench.handle(:message(3, :vote(block.id))) == []
+  for from in 1..3 { _ = bench.handle(:message(from, :vote(block.id))) }
+  expect bench.replica.tally.highest == certificate
+}
+
+test "a restart loses the timeouts that were collected, so it joins the next two afresh" {
+  var bench = Bench()
+  for from in 1..3 { _ = bench.handle(:message(from, timeout_in(1))) }
+  bench.restart()
+  expect bench.handle(:message(3, timeout_in(1))) == []
+  expect bench.handle(:message(1, timeout_in(1))) == [:broadcast(timeout_in(1))]
+}
+
+test "a restart loses a proposal that was waiting for its round" {
+  var bench = Bench()
+  early = extend(edit bench.notary, genesis, 2)
+  _ = bench.offer(early)
+  bench.restart()
+  for from in 1..4 { _ = bench.handle(:message(from, timeout_in(1))) }
+  expect bench.replica.round() == 2 and not bench.notary.is_signed(0, early.id)
+}
+
+test "after a restart, a certificate and a fetch that it had seen to are new again" {
+  var bench = Bench()
+  branch = grow(edit bench.notary, [1, 2])
+  news = Event.message(1, :certificate(branch[1].certificate))
+  asking: Action = :broadcast(:fetch(branch[0].id, 0))
+  expect bench.handle(news).has(asking) and bench.handle(news) == []
+  bench.restart()
+  expect bench.handle(news) == [asking]
+}

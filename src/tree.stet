@@ -2,7 +2,7 @@
 import ./block { Block, BlockId, base_of, genesis_id, is_path }
 
 // A block may arrive before its ancestors, so not every block is joined to the root yet.
-pub type Tree { pub readonly root: BlockId = genesis_id, blocks: Map<BlockId, Block> = Map() }
+pub type Tree { pub readonly root: BlockId, blocks: Map<BlockId, Block> = Map() }
   claim every id, block in @blocks { block.id == id and block.parent().round < id.round }
   claim every id, _ in @blocks { id.round > @root.round }
 
@@ -11,7 +11,7 @@ pub type Ancestry =
   | missing(BlockId)     // The newest block that has yet to arrive.
   | abandoned            // The branch doesn't pass through the root, so it can never commit.
 
-pub fn Tree.new() -> Tree { Tree {} }
+pub fn Tree.new(root: BlockId = genesis_id) -> Tree { Tree { root } }
 
 pub fn Tree.get(self, id: BlockId) -> read Block? { @blocks.get(id) }
 
