@@ -9,6 +9,7 @@ pub data Chronicle {
   fetched: Map<ReplicaId, Int> = Map(),
   pruned: Map<ReplicaId, Int> = Map(),
   uncertified_parents: Map<Round, BlockId> = Map(),
+  restarted: Map<Round, ReplicaId> = Map(),
   stuck_rounds: Set<Round> = Set(),
 }
 
@@ -22,6 +23,7 @@ pub fn Chronicle.record(edit self, observation: Observation) {
       :report(:voted_against_lock(id)) => @lock_ignorers.get_or_insert(id, []).push(actor)
       :report(:fetched(_)) => @fetched.increment(actor)
       :report(:pruned(_)) => @pruned.increment(actor)
+      :report(:restarted(round)) => @restarted[round] = actor
       :report(:no_certificate(round, parent)) => @uncertified_parents[round] = parent
       else => {}
     }

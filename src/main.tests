@@ -35,31 +35,58 @@ test "the trace tells how a replica that saw the losing face recovers" with scen
   })
 }
 
-test "the picture says who was cut off, and which round got stuck" with scenarios {
+test "the trace has a restart once, after the vote and the lock that came with it" with scenarios {
   with_tool(() => {
-    expect run_command("--cut A,B:3").stdout.contains("3  C (A B cut off) (stuck)")
+    ran = run_command("-r 8 --restart B:5 --trace")
+    sentences = ran.stdout.lines().filter_map(line => line.cut_text(" ms  ").1).join("\n")
+    expect sentences.contains("B → B: vote for b5\nB locks b3\nB restarts\n")
+    expect sentences.count("restarts") == 1
   })
 }
 
-table Mistake    | arguments: Str                | complaint: Str {
-  no_replicas    | "-n 0"                        | "at least 1"
-  no_rounds      | "-r 0"                        | "at least 1"
-  too_lossy      | "--loss 101"                  | "--loss"
-  unreadable     | "--silent 3-"                 | "must be a round, a range or a replica"
-  unreadable_cut | "--cut A"                     | "such as A,B:3-5"
-  stranger       | "--silent E"                  | "there's no replica E"
-  stranger_cut   | "--cut A,E:2"                 | "there's no replica E"
-  past_the_end   | "--stale 9-13"                | "there's no round 13"
-  clash          | "--silent D --two-faced 8"    | "round 8's leader can't be both silent and two-faced"
-  no_parent      | "--propose 4"                 | "such as 4:b2 or 4:b2:B,C"
-  late_proposal  | "--propose 13:b2"             | "there's no round 13"
-  stranger_shown | "--propose 4:b2:B,E"          | "there's no replica E"
-  late_parent    | "--propose 4:b4'"             | "the parent b4' must be from a round before 4"
-  scripted_clash | "--propose 4:b2 --stale D"    | "round 4's leader can't be both stale and scripted"
-  late_withhold  | "--stale 4 --withhold 13"     | "there's no round 13"
-  no_liar        | "--silent 2 --withhold 3"     | "--withhold needs a liar"
-  no_turn_to_lie | "-r 3 --stale D --withhold D" | "--withhold needs a liar"
-  unknown_rule   | "--without quorum"            | "--without"
+test "the help gives --restart, and only it is refused for being repeated" with scenarios {
+  with_tool(() => {
+    help = run_command("--help").stdout
+    expect help.lines().any(line => line.contains("--restart WHO:ROUND") and line.ends_with("B:5"))
+    expect run_command("-r 3 -r 5 --restart B:5") == run_command("-r 5 --restart B:5")
+  })
+}
+
+test "the picture says who was cut off, who restarted, and which round got stuck" with scenarios {
+  with_tool(() => {
+    expect run_command("--cut A,B:3").stdout.contains("3  C (A B cut off) (stuck)")
+    ran = run_command("--cut A,B:5 --restart B:5")
+    expect ran.stdout.contains("5  A (A B cut off) (B restarts) (stuck)")
+  })
+}
+
+table Mistake    | arguments: Str                 | complaint: Str {
+  no_replicas    | "-n 0"                         | "at least 1"
+  no_rounds      | "-r 0"                         | "at least 1"
+  too_lossy      | "--loss 101"                   | "--loss"
+  unreadable     | "--silent 3-"                  | "must be a round, a range or a replica"
+  unreadable_cut | "--cut A"                      | "such as A,B:3-5"
+  stranger       | "--silent E"                   | "there's no replica E"
+  stranger_cut   | "--cut A,E:2"                  | "there's no replica E"
+  past_the_end   | "--stale 9-13"                 | "there's no round 13"
+  clash          | "--silent D --two-faced 8"     | "round 8's leader can't be both silent and two-faced"
+  no_parent      | "--propose 4"                  | "such as 4:b2 or 4:b2:B,C"
+  late_proposal  | "--propose 13:b2"              | "there's no round 13"
+  stranger_shown | "--propose 4:b2:B,E"           | "there's no replica E"
+  late_parent    | "--propose 4:b4'"              | "the parent b4' must be from a round before 4"
+  scripted_clash | "--propose 4:b2 --stale D"     | "round 4's leader can't be both stale and scripted"
+  late_withhold  | "--stale 4 --withhold 13"      | "there's no round 13"
+  no_liar        | "--silent 2 --withhold 3"      | "--withhold needs a liar"
+  no_turn_to_lie | "-r 3 --stale D --withhold D"  | "--withhold needs a liar"
+  unknown_rule   | "--without quorum"             | "--without"
+  no_round       | "--restart B"                  | "such as B:5"
+  stranger_back  | "--restart E:5"                | "there's no replica E"
+  late_restart   | "--restart B:13"               | "there's no round 13"
+  two_restarts   | "--restart A:3 --restart B:5"  | "only once"
+  same_restart   | "--restart=B:5 --restart=B:5"  | "only once"
+  liar_restart   | "--two-faced 3 --restart C:5"  | "C is a liar"
+  early_restart  | "--propose 8:b7 --restart D:2" | "D is a liar"
+  lone_restart   | "-n 1 --restart A:2"           | "another replica to fetch from"
 }
 
 test "a mistake in the options is explained, and exits with 2" with scenarios {
@@ -295,4 +322,138 @@ test "the full rules stop each of the three attacks" with scenarios {
     expect ran.stdout.ends_with("A quorum is 3.\nThe honest replicas' committed chains agree.\n")
     expect ran.exit_code == 0 and not ran.stdout.contains("too soon")
   })
+}
+
+test "a replica that restarts fetches its uncommitted blocks again, and counts none as pruned"
+    with scenarios {
+  drawn = """
+    round  leader          tree  votes  requests
+                           ■ b0
+        1  A               ■ b1      4  r1
+        2  B               ■ b2      4  r2
+        3  C               ■ b3      4  r3
+        4  D               ■ b4      4  r4
+        5  A (B restarts)  ■ b5      4  r5        ◀ commit B C D
+        6  B               ■ b6      4  r6        ◀ commit A  ◁ lock B C D
+        7  C               ● b7      4  r7        ◁ lock A
+        8  D               ● b8      4  r8
+
+    ■ committed   ● certified   ○ proposed   ✕ abandoned
+
+    replica  lock  commit  round  executed  waiting  fetched  pruned
+    A        b7    b6          9         6        0        0       0
+    B        b6    b5          8         5        1        3       0
+    C        b6    b5          8         5        1        0       0
+    D        b6    b5          8         5        1        0       0
+
+    0 of 4 lied, which is fewer than a third. A quorum is 3.
+    The honest replicas' committed chains agree.
+    """
+  expect_run("-r 8 --restart B:5", 0, drawn)
+}
+
+test "a leader restarts after voting for its own block, where a quorum needs everyone"
+    with scenarios {
+  drawn = """
+    round  leader          tree  votes  requests
+                           ■ b0
+        1  A               ■ b1      3  r1
+        2  B (B restarts)  ■ b2      3  r2        ◀ commit A B
+        3  C               ■ b3      3  r3        ◀ commit C  ◁ lock A B
+        4  A               ● b4      3  r4        ◁ lock C
+        5  B               ● b5      3  r5
+
+    ■ committed   ● certified   ○ proposed   ✕ abandoned
+
+    replica  lock  commit  round  executed  waiting  fetched  pruned
+    A        b3    b2          5         2        1        0       0
+    B        b3    b2          5         2        1        2       0
+    C        b4    b3          6         3        0        0       0
+
+    0 of 3 lied, which is fewer than a third. A quorum is 3.
+    The honest replicas' committed chains agree.
+    """
+  expect_run("-n 3 -r 5 --restart B:2", 0, drawn)
+}
+
+test "a restart's label follows a cut's" with scenarios {
+  drawn = """
+    round  leader                      tree  votes  requests
+                                       ■ b0
+        1  A                           ■ b1      4  r1
+        2  B                           ■ b2      4  r2
+        3  C                           ■ b3      4  r3
+        4  D                           ■ b4      4  r4
+        5  A (D cut off) (A restarts)  ■ b5      3  r5
+        6  B (D cut off)               ■ b6      3  r6        ◀ commit A C D
+        7  C (D cut off)               ■ b7      3  r7        ◀ commit B  ◁ lock A C D
+        8  D                           ● b8      4  r8        ◁ lock B
+        9  A                           ● b9      4  r9
+
+    ■ committed   ● certified   ○ proposed   ✕ abandoned
+
+    replica  lock  commit  round  executed  waiting  fetched  pruned
+    A        b7    b6          9         6        1        3       0
+    B        b8    b7         10         7        0        0       0
+    C        b7    b6          9         6        1        0       0
+    D        b7    b6          9         6        1        3       0
+
+    0 of 4 lied, which is fewer than a third. A quorum is 3.
+    The honest replicas' committed chains agree.
+    """
+  expect_run("-r 9 --restart A:5 --cut D:5-7", 0, drawn)
+}
+
+test "a replica restarts after a two-faced round" with scenarios {
+  drawn = """
+    round  leader          tree    votes  requests
+                           ■ b0
+        1  A               ■ b1        4  r1
+        2  B two-faced     ├─✕ b2      2  r2        r2 moved to b3
+                           ■ b2'       3
+        3  C (D restarts)  ■ b3        4  r2 r3
+        4  D               ■ b4        4  r4        ◀ commit A C
+        5  A               ■ b5        4  r5        ◀ commit D  ◁ lock A C
+        6  B               ● b6        4  r6        ◁ lock D
+        7  C               ● b7        4  r7
+
+    ■ committed   ● certified   ○ proposed   ✕ abandoned
+
+    replica   lock  commit  round  executed  waiting  fetched  pruned
+    A         b5    b4          7         4        1        1       1
+    B (liar)  b5    b4          7         4        1        0       1
+    C         b5    b4          7         4        1        0       0
+    D         b6    b5          8         5        0        3       0
+
+    1 of 4 lied, which is fewer than a third. A quorum is 3.
+    The honest replicas' committed chains agree.
+    """
+  expect_run("-r 7 --two-faced 2 --restart D:3", 0, drawn)
+}
+
+test "a replica that casts no vote in the round doesn't restart" with scenarios {
+  drawn = """
+    round  leader    tree  votes  requests
+                     ■ b0
+        1  A         ■ b1      4  r1
+        2  B         ■ b2      4  r2        ◀ commit B C D
+        3  C         ■ b3      4  r3
+        4  D         ■ b4      4  r4
+        5  A silent  │
+        6  B         ■ b6      4  r5 r6     ◀ commit A  ◁ lock B C D
+        7  C         ● b7      4  r7        ◁ lock A
+        8  D         ● b8      4  r8
+
+    ■ committed   ● certified   ○ proposed   ✕ abandoned
+
+    replica  lock  commit  round  executed  waiting  fetched  pruned
+    A        b7    b6          9         6        0        0       0
+    B        b6    b2          8         2        1        0       0
+    C        b6    b2          8         2        1        0       0
+    D        b6    b2          8         2        1        0       0
+
+    0 of 4 lied, which is fewer than a third. A quorum is 3.
+    The honest replicas' committed chains agree.
+    """
+  expect_run("-r 8 --silent 5 --restart B:5", 0, drawn)
 }

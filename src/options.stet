@@ -4,7 +4,7 @@ import ./block { BlockId, ReplicaId, Round }
 import ./committee { Committee, Headcount }
 import ./names
 import ./rules { Rule, Rules }
-import ./script { Conduct, Cut, Percent, Proposal, RoundCount, Script, Span }
+import ./script { Conduct, Cut, Percent, Proposal, Restart, RoundCount, Script, Span }
 
 // Runs chained HotStuff on a simulated network, and draws the tree with its locks and commits.
 // Replicas A, B, C and so on lead in turn. WHEN is a round (4), a range of rounds (4-6), or a
@@ -21,6 +21,7 @@ pub data Options {
   withhold: List<Turns>,  // the liars send nobody their votes for those rounds' blocks
   without: List<Rule>,    // take a rule from every replica
   cut: List<Cut>,         // cut some replicas off from the rest for some rounds, as in A,B:3-5
+  restart: Restart?,      // restart an honest replica just after its vote in that round, as in B:5
   loss: Percent = 0,      // how many messages in 100 are lost
   late: Percent = 0,      // how many messages in 100 may take up to three timeouts
   seed: Int = 1,          // decides the network's delays and losses
@@ -36,7 +37,8 @@ pub Options is cli.Cli {
   propose as "--propose ROUND:PARENT:WHO",
   withhold as "--withhold WHEN",
   without as "--without RULE",
-  cut as "--cut WHO:ROUNDS"
+  cut as "--cut WHO:ROUNDS",
+  restart as "--restart WHO:ROUND"
 }
 
 pub type Turns = rounds(Span) | led_by(ReplicaId)
@@ -65,6 +67,8 @@ pub type Mismatch =
   | clash(Round, Conduct, Conduct)
   | late_parent(Round, BlockId)
   | no_liar
+  | liar_restarts(ReplicaId)
+  | lone_restart
 
 pub fn Mismatch.message(self) -> Text {
   match self {
@@ -73,6 +77,8 @@ pub fn Mismatch.message(self) -> Text {
     :clash(round, a, b) => "round {round}'s leader can't be both {a.label} and {b.label}"
     :late_parent(round, parent) => "the parent {parent} must be from a round before {round}"
     :no_liar => "--withhold needs a liar, from --two-faced, --stale or --propose"
+    :liar_restarts(id) => "--restart needs an honest replica, and {names.replica(id)} is a liar"
+    :lone_restart => "--restart needs another replica to fetch from, so raise --replicas"
   }
 }
 
@@ -104,12 +110,14 @@ pub fn Options.script(self) -> Script {
     proposals: @propose.group_by(proposal => proposal.round),
     withheld: Set.of(@withhold.flat_map(turns => @rounds_of(turns))),
     cuts: @cut,
+    restart: @restart,
     loss: @loss,
     late: @late,
     seed: @seed,
   }
 
   if not @withhold.is_empty() and script.liars().is_empty() { fail Mismatch.no_liar }
+  if @restart is some(restart) { @check_restart(restart, script.liars()) }
   script
 }
 
@@ -150,6 +158,13 @@ fn Options.check_proposal(self, proposal: Proposal) {
   if proposal.parent.round >= proposal.round {
     fail Mismatch.late_parent(proposal.round, proposal.parent)
   }
+}
+
+fn Options.check_restart(self, restart: Restart, liars: [ReplicaId]) {
+  @check_replica(restart.replica)
+  @check_round(restart.round)
+  if @replicas == 1 { fail Mismatch.lone_restart }
+  if liars.has(restart.replica) { fail Mismatch.liar_restarts(restart.replica) }
 }
 
 fn Options.check_round(self, round: Round) {

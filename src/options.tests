@@ -45,3 +45,11 @@ test "a parent is named only as it's drawn" {
 }
 
 expect script_for("-r 9 --stale 4 --withhold 2-3 --withhold A").withheld == Set.of([1, 2, 3, 5, 9])
+
+expect script_for("--silent B --restart B:12").restart == Restart { replica: 1, round: 12 }
+
+test "a restart needs one replica and one round" {
+  expect Restart.read(
+    each("", "B", "B:", ":5", "5:B", "b:5", "B:0", "B:-1", "A,B:5", "B:5-6", "B:5:6", "B:C")
+  ) is none
+}

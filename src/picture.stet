@@ -123,6 +123,7 @@ fn Picture.leader_label(self, round: Round) -> Text {
     if cut.rounds.has(round) { label.add(" ({names.replicas(cut.group)} cut off)") }
   }
 
+  if @chronicle.restarted.get(round) is some(id) { label.add(" ({names.replica(id)} restarts)") }
   if @chronicle.stuck_rounds.has(round) { label.add(" (stuck)") }
   label
 }

@@ -59,6 +59,23 @@ pub Proposal is FromText {
   }
 }
 
+// A replica restarts just after it has voted for a block of this round.
+pub data Restart { replica: ReplicaId, round: Round }
+
+pub Restart is Shown {
+  fn text(self) -> Text { "{names.replica(@replica)}:{@round}" }
+}
+
+pub Restart is FromText {
+  misfit = "must be one replica and one round, such as B:5"
+
+  fn read(text: Str) -> Restart? {
+    (who, number) = text.cut(':')
+    restart = Restart { replica: try names.read_replica(who), round: try (try number).to_int() }
+    if restart.round >= 1 { restart } else { none }
+  }
+}
+
 // What a leader does with its round. Silence isn't a lie, since a network can cause it too.
 pub table Conduct | label: Str  | is_lie: Bool {
   honest          | "honest"    | false
@@ -76,6 +93,7 @@ pub data Script {
   proposals: Map<Round, List<Proposal>> = Map(),  // For each round whose leader is scripted.
   withheld: Set<Round> = Set(),  // The liars send nobody their votes for these rounds' blocks.
   cuts: List<Cut> = [],
+  restart: Restart? = none,
   loss: Percent = 0,
   late: Percent = 0,
   seed: Int = 1,

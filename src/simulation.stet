@@ -5,7 +5,7 @@ import ./adversary { Adversary, Deed }
 import ./block { ReplicaId, Request, Round }
 import ./cluster { Cluster }
 import ./message { Action, Event, Message }
-import ./script { Percent, Script }
+import ./script { Percent, Restart, Script }
 import ./timeline { Delivery, Timeline }
 
 const min_delay_ms = 6
@@ -66,12 +66,22 @@ fn Simulation.deliver(edit self, delivery: Delivery, observe: fn(Duration, Obser
   }
 
   actor = delivery.to
+  var is_restart_due = false
   for action in @cluster.handle(actor, delivery.event.value) {
     if @is_suppressed(actor, action) { continue }
+    if action is :send(_, :vote(block)) {
+      is_restart_due = @script.restart == Restart { replica: actor, round: block.round }
+    }
+
     for deed in @adversary.rewrite(Deed { actor, action }, @script, edit @cluster) {
       observe(now, :acted(deed.actor, deed.action))
       @perform(deed.actor, deed.action)
     }
+  }
+
+  // This skips the timeline, where another event of the same moment could get in first.
+  if is_restart_due {
+    for action in @cluster.handle(actor, :restart) { observe(now, :acted(actor, action)) }
   }
 }
 
