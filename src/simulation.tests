@@ -545,8 +545,8 @@ fn Conspiracy.tell_certificates(edit self) {
 }
 
 // Something has to be committed in each turn of the leaders, and the last three rounds are open.
-fn expect_progress(plot: Plot, size: Int, liars: [ReplicaId], seed: Int) {
-  script = Script { ..with_leaders(size, 40, []), seed }
+fn expect_progress(plot: Plot, size: Int, liars: [ReplicaId], seed: Int, restart: Restart? = none) {
+  script = Script { ..with_leaders(size, 40, []), seed, restart }
   outcome = play_plot(plot, script, liars)
   outcome.check_rules(script)
   for id in outcome.cluster.honest() { expect outcome.executed(id).size >= 40 - 3 - size }
@@ -596,4 +596,94 @@ test "commits keep coming, whatever fewer than a third plot, and however they ti
   } else {
     expect_progress(plot, 4, [3], seed)
   }
+}
+
+// Picks an honest replica and a stormy round. The options refuse to restart a lone replica.
+fn with_restart(script: Script, who: u8, when: u8) -> Script {
+  honest = Cluster(script.committee, script.liars()).honest()
+  restart = Restart { replica: honest[Int(who) % honest.size], round: 1 + when % stormy_rounds }
+  Script { ..script, restart: if script.committee.size > 1 { restart } else { none } }
+}
+
+// It restarts once if it votes in that round, and it never commits, locks or enters anything twice.
+fn Outcome.check_restart(self, script: Script) {
+  restart = script.restart else return
+  var restarts = 0, has_voted = false, committed = List<Block>(), lock = 0, round = 0
+  for seen in @seen {
+    :acted(actor, action) = seen else continue
+    if action is :report(:restarted(during)) {
+      expect has_voted and restart == Restart { replica: actor, round: during }
+      restarts += 1
+    }
+
+    if actor != restart.replica { continue }
+    if action is :send(_, :vote(block)) and block.round == restart.round { has_voted = true }
+    if action is :report(:committed(block)) { committed.push(block) }
+    if action is :report(:locked(block)) { expect replace(edit lock, block.round) < block.round }
+    if action is :report(:entered(next)) { expect replace(edit round, next) < next }
+  }
+
+  expect restarts == Int(has_voted)
+  expect committed == @cluster.replicas[restart.replica].ledger.blocks[1..]
+}
+
+test "a restart in any storm, on any network, breaks no rule" (
+  storm: Storm,
+  who: u8,
+  when: u8,
+  loss: Percent,
+  late: Percent,
+) {
+  script = with_restart(Script { ..storm.script(16), loss, late }, who, when)
+  outcome = play(script)
+  outcome.check_rules(script)
+  outcome.check_restart(script)
+}
+
+test "soon after a storm with a restart, everyone has committed all of its requests" (
+  storm: Storm,
+  who: u8,
+  when: u8,
+) {
+  script = with_restart(storm.script(stormy_rounds + 6), who, when)
+  outcome = play(script)
+  outcome.check_rules(script)
+  outcome.check_restart(script)
+  for id in outcome.cluster.honest() { expect outcome.executed(id).size >= stormy_rounds }
+}
+
+test "no restart lets an attack through the full rules, or breaks another rule without them" {
+  attack = Script { ..script_for(each(attacks)), rounds: stormy_rounds }
+  check_under_any_rules(with_restart(attack, u8(each(0..3)), u8(each(0..9))))
+}
+
+test "a replica that restarts between two faces votes for only the first" {
+  line = "-r 5 --propose 4:b3:B --propose 4:b3:B --restart B:4 --seed {each(1..=5)}"
+  outcome = play(script_for(line))
+  expect outcome.seen.has(:acted(1, :report(:restarted(4))))
+  expect [1, 2].count(face => outcome.cluster.notary.is_signed(1, BlockId { round: 4, face })) == 1
+}
+
+test "a restart costs no round, even if every quorum needs that replica" {
+  script = script_for("-r 16 {each("-n 2", "-n 3", "--two-faced D --withhold 1-16")}")
+  restart = Restart { replica: each(0..2), round: each(1..=12) }
+  expect play(Script { ..script, restart }).chain(0) == play(script).chain(0)
+}
+
+test "commits keep coming after a restart, whatever one liar in four plots" (
+  audiences: [Audience; 4],
+  skipped: u8,
+  who: u8,
+  when: u8,
+  seed: Int,
+) {
+  [hurried, helped, shown, told] = audiences
+  restart = Restart { replica: who % 3, round: 1 + when % stormy_rounds }
+  expect_progress(
+    Plot { hurried, helped, shown, told, skipped: skipped % 3 },
+    4,
+    [3],
+    seed,
+    restart,
+  )
 }

@@ -24,6 +24,8 @@ check 0 '■ b49997' --rounds 50000 --two-faced D
 check 0 '■ b197' --replicas 100 --rounds 200 --two-faced 1-33 --silent AX
 check 0 '◀ commit B C D' --rounds 10000 --cut D:1-9990
 check 0 'r60001..r80000 moved to b5' --requests 20000 --two-faced 4
+check 0 '(B restarts)' --rounds 50000 --two-faced D --restart B:49990
+check 0 '■ b1002' --rounds 1005 --silent 1 $(seq 3 3 999 | sed 's/^/--silent=/') --restart B:1000
 
 check 1 'CONFLICT: B and D' --rounds 1000 --withhold 3 --cut D:4-7 --propose 5:b0 --without lock
 check 0 '■ b19998' --rounds 20000 --two-faced D --withhold 1-20000 --without third
