@@ -86,6 +86,13 @@ pub fn Replica.handle(edit self, event: Event, edit notary: Notary) -> List<Acti
     }
   }
 
+  // A restart commits, executes, signs and sends nothing, and undoes none of that.
+  claim if event is :restart {
+    @has_restarted_from(old self)
+      and identical(notary, old notary)
+      and result == [:report(:restarted(@round()))]
+  }
+
   var out = List<Action>()
   match event {
     :start => {}

@@ -49,6 +49,18 @@ pub spec fn Replica.has_voted_under(self, lock: BlockId, earlier: Notary, notary
   }
 }
 
+// It has the same commits, requests, last vote, lock and round, and no other block or certificate.
+pub spec fn Replica.has_restarted_from(self, earlier: Replica) -> Bool {
+  identical(@ledger, earlier.ledger)
+    and identical(@pool, earlier.pool)
+    and @voter == earlier.voter
+    and @round() == earlier.round()
+    and (every id: BlockId { @tree.get(id) is none })
+    and @proposals.is_empty()
+    and @tally.highest.block == genesis_id
+    and @tally.unfollowed.is_empty()
+}
+
 pub proof fn still_agrees(replica: Replica, earlier: Notary, later: Notary) {
   require later.grew_from(earlier)
   claim if replica.agrees_with(earlier) and later.has_same_votes(replica.voter.id, earlier) {
