@@ -48,6 +48,37 @@ C showed b3 to one replica and b3' to the others. b3' was certified, so A fetche
 
 A long stall costs time and memory in proportion to the square of its length, since a replica reads its whole uncommitted branch in each round, and each proposal has every waiting request. `-n 3 --silent C -r 8000` takes 5 s, and `--silent 1-20000 -r 20005` takes 1.5 GB. A replica on the losing side of a conflict is stalled for the rest of the run. If liars who make a quorum by themselves scatter a hidden branch among them, fetching it costs the cube of its length, which is most of a minute for 1,600 blocks.
 
+## Restarting a replica
+
+`--restart B:5` restarts B just after it votes for a block of round 5. If it casts no such vote, nothing happens. A run can have one restart, of an honest replica that isn't the only one.
+
+```
+$ tmp/main -r 8 --restart B:5
+round  leader          tree  votes  requests
+                       ■ b0
+    1  A               ■ b1      4  r1
+    2  B               ■ b2      4  r2
+    3  C               ■ b3      4  r3
+    4  D               ■ b4      4  r4
+    5  A (B restarts)  ■ b5      4  r5        ◀ commit B C D
+    6  B               ■ b6      4  r6        ◀ commit A  ◁ lock B C D
+    7  C               ● b7      4  r7        ◁ lock A
+    8  D               ● b8      4  r8
+
+■ committed   ● certified   ○ proposed   ✕ abandoned
+
+replica  lock  commit  round  executed  waiting  fetched  pruned
+A        b7    b6          9         6        0        0       0
+B        b6    b5          8         5        1        3       0
+C        b6    b5          8         5        1        0       0
+D        b6    b5          8         5        1        0       0
+…
+```
+
+B had committed b2, so it lost b3, b4 and b5, with its certificates and any proposals, votes and timeouts that it held. The votes for b5 then reached it as the next leader, so it made that certificate, fetched the three blocks and proposed b6. Add `--trace` to watch.
+
+A replica comes back in the same round, with its committed chain and its pending requests. It also keeps its last vote and its lock, as a real one must write them to disk before it sends a vote. Otherwise it could vote twice in a round, or help to overturn a block that another replica has committed.
+
 ## Why each rule is there
 
 Three options script an attack, and take away the rule that stops it. Each can be repeated.
@@ -142,7 +173,7 @@ With the full rules, b3, b5 and b6 commit nothing, since round 4 may hide such a
 
 ## What's proved
 
-These hold of the code that runs, for any number of replicas, whatever messages arrive in whatever order, and whatever the liars sign. They assume ideal cryptography, and replicas that never forget their state. They hold whatever is switched off, except where they name the rules that they need. The parsed options give a run every rule that `--without` doesn't name, and a run's rules never change.
+These hold of the code that runs, for any number of replicas, whatever messages arrive in whatever order, whatever the liars sign, and whichever replicas restart, however often. They assume ideal cryptography, and that a restart falls between two events and damages nothing that's kept. They hold whatever is switched off, except where they name the rules that they need. The parsed options give a run every rule that `--without` doesn't name, and a run's rules never change.
 
 **Agreement**
 - With **the full rules** and fewer than a third lying, honest replicas' committed chains never conflict: one always begins the other. So do their lists of executed requests.
@@ -159,6 +190,10 @@ These hold of the code that runs, for any number of replicas, whatever messages 
 - At an honest replica, a pending request waits unless the block of its highest certificate, or a real ancestor of that block, has it. Once it holds that whole branch, no other request waits. If the blocks that it holds show that its last commit rules the branch out, every pending request waits. That it notices each newer certificate in a message is only tested.
 - An honest leader's proposal extends its highest certificate, and has exactly the pending requests that aren't on that branch. Their order is only tested.
 
+**Restarts**
+- A restart leaves a replica's committed chain, executed and pending requests, last vote, lock and round as they were, and signs and sends nothing. So it undoes no commit, and no request is carried out again.
+- It leaves the replica with no uncommitted block, no proposal to answer and no certificate to follow, and b0's as its highest. That it loses the votes and timeouts that it had collected, doesn't propose again in its round, and recovers, is only tested.
+
 **Bad messages**
 - A forged or malformed block, proposed or supplied, never gets into a replica's tree or among the proposals that it will answer, so it can't take the genuine block's place. Nor does a false certificate become its highest. That the genuine block then gets its vote is only tested.
 - No event makes a replica panic, unless the round numbers or one round's block ids run out. That a message's sender is one of the replicas is checked on every call. This doesn't cover running out of memory.
@@ -168,5 +203,7 @@ These hold of the code that runs, for any number of replicas, whatever messages 
 The proofs don't say that anything is ever proposed, voted for or committed, that leaders take turns, or that a run ends. Tests with generated scripts check that, under the full rules, commits keep coming with fewer than a third faulty, that everyone catches up once faults end, and that no request is committed twice. They try the scripted liars, one that sends junk ahead of every proposal, and liars who choose which replicas hear their proposals, certificates and timeouts, and when. That isn't every way to lie.
 
 The three attacks above are tested with and without their rules. They and the generated scripts also run with every combination of rules switched off, to check that each run ends and breaks no other rule. "Too soon" is compared with a slow model.
+
+Generated scripts also run with a restart, to check that it comes only after the scripted vote, breaks no rule and doesn't stop the commits. No restart lets one of the three attacks through the full rules.
 
 Fetching, which blocks are pruned, the network, the scripted liars and their withheld votes, the options and the drawing are tested too. Code outside a replica isn't proved never to panic. That a stuck round ends within another second is checked on every run.
