@@ -173,30 +173,36 @@ With the full rules, b3, b5 and b6 commit nothing, since round 4 may hide such a
 
 ## What's proved
 
-These hold of the code that runs, for any number of replicas, whatever messages arrive in whatever order, whatever the liars sign, and whichever replicas restart, however often. They assume ideal cryptography, and that a restart falls between two events and damages nothing that's kept. They hold whatever is switched off, except where they name the rules that they need. The parsed options give a run every rule that `--without` doesn't name, and a run's rules never change.
+These hold of the code that runs, for any number of replicas, whatever messages arrive in whatever order, whatever the liars sign, and whichever replicas restart, however often. They assume ideal cryptography, and that a restart falls between two events and damages nothing that's kept.
+
+They hold whatever is switched off, except where they name the rules that they need. The parsed options keep every rule that `--without` doesn't name, and a run's rules never change.
+
+The proofs are about the replicas themselves. That the trace, the picture, the last line and the exit code report them truly is only tested.
 
 **Agreement**
 - With **the full rules** and fewer than a third lying, honest replicas' committed chains never conflict: one always begins the other. So do their lists of executed requests.
-- However many lie, the comparison behind the verdict finds a conflict exactly when two honest replicas' chains have forked, at any height, and it names two that have. Turning that into the last line and the exit code is only tested.
+- However many lie, the comparison behind the verdict finds a conflict exactly when two honest replicas' chains have forked, at any height, and it names two that have.
 
 **Votes and commits**
 - An honest replica never signs two blocks of one round.
-- It votes only in its current round, and its lock only moves forward. With **`lock`**, it votes only for a child of its locked block or a block whose certificate is newer than its lock. Without that rule, its lock is never its reason to refuse.
+- It votes only in its current round, and its lock only moves forward. With **`lock`**, it votes only for a child of its locked block or a block whose certificate is newer than its lock. That `--without lock` lets it vote against its lock is only tested.
 - Its committed chain is made of certified blocks, and it never undoes a commit. With **`third` and `consecutive`**, the chain ends at genesis or at the first of three certified blocks in consecutive rounds. Without `third` that's two blocks, and without `consecutive` any rounds. That it locks and commits as soon as it holds the certificates and their branch is only tested.
 
 **Requests**
-- A replica has executed exactly the requests in its committed blocks, once each and in their order.
+- A replica's list of executed requests is exactly those in its committed blocks, once each and in their order.
 - A client's request stays pending until it's executed, and nothing else makes a request pending.
-- At an honest replica, a pending request waits unless the block of its highest certificate, or a real ancestor of that block, has it. Once it holds that whole branch, no other request waits. If the blocks that it holds show that its last commit rules the branch out, every pending request waits. That it notices each newer certificate in a message is only tested.
+- Requests on abandoned branches go back to waiting. An honest replica follows the branch of its highest certificate, and every pending request that isn't on that branch waits. That it notices each newer certificate in a message is only tested.
+- Once it holds that whole branch, no request on it waits. But if the blocks that it holds show that its own commit rules the branch out, every pending request waits.
 - An honest leader's proposal extends its highest certificate, and has exactly the pending requests that aren't on that branch. Their order is only tested.
 
 **Restarts**
 - A restart leaves a replica's committed chain, executed and pending requests, last vote, lock and round as they were, and signs and sends nothing. So it undoes no commit, and no request is carried out again.
-- It leaves the replica with no uncommitted block, no proposal to answer and no certificate to follow, and b0's as its highest. That it loses the votes and timeouts that it had collected, doesn't propose again in its round, and recovers, is only tested.
+- The replica loses its uncommitted blocks, the proposals that it had yet to answer and the certificates that it had yet to act on. Its highest certificate goes back to b0's. It's only tested that it loses the votes and timeouts that it had collected, doesn't propose again in its round, and recovers.
 
 **Bad messages**
-- A forged or malformed block, proposed or supplied, never gets into a replica's tree or among the proposals that it will answer, so it can't take the genuine block's place. Nor does a false certificate become its highest. That the genuine block then gets its vote is only tested.
-- No event makes a replica panic, unless the round numbers or one round's block ids run out. That a message's sender is one of the replicas is checked on every call. This doesn't cover running out of memory.
+- A replica never keeps a forged or malformed block, in its tree or as a proposal to answer. That means one whose contents don't match its id, or whose certificate is false or isn't for an earlier round. That the genuine block then gets its vote is only tested. Blocks aren't signed, so a tree can hold a well-formed one that the round's leader never proposed.
+- A false certificate never becomes a replica's highest.
+- No event makes a replica panic, unless the round numbers or one round's block ids run out, or a message's sender isn't one of the replicas. This doesn't cover running out of memory.
 
 ## What's only tested
 
