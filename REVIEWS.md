@@ -25,3 +25,28 @@ Each of these is a gap that README.md or NOTES.md names.
 - By hand: restarts in the last round, before the first commit, before a silent leader and before a cut; one replica; all liars; and about 30 odd or malformed options.
 - Large runs, of up to 200,000 rounds, 3,000 replicas or 500,000 requests a round. README.md's two stalls cost about what it says. I stopped its scattered branch after 40 s, and also `-n 1000 -r 340 --two-faced 1-333`.
 - In a scratch test, a quorum's timeouts for the largest round number make a replica panic, as README.md allows. No option can send those.
+
+## 2027-01-08, again, at ac76568
+
+One small bug, in the trace. I saw no wrong verdict, lost request or panic. The code hasn't changed since the review above, so its bug and its two questions still stand.
+
+### Bug: the trace calls a round stuck that the run doesn't have
+
+- **Input:** `tmp/main -n 7 -r 3 --late 100 --loss 20 --cut E:1-3 --seed 484 --trace`.
+- **Right answer:** no round is stuck. The run has three rounds, and none lasts a second. After them, NOTES.md has the timers stop and the messages in flight arrive, and nothing more.
+- **What it did:** the trace ends with "round 4 is stuck, so every message gets through until it ends". The picture has no round 4 and no "(stuck)". It happened in 6 of 200,000 short runs with `--late 100` and a cut. It also happens with the script of the test "a run ends even if its last fetches take seconds", as round 542 of 541. I tried to get a message across the last round's cut after that line, and saw none cross.
+
+### For the owner to decide
+
+1. **Which block should "moved to" name, when several that aren't abandoned have the request?** In `-r 9 --late 75 --seed 6921 --stale A`, it says "r1 r2 r3 moved to b8". But b8 has one vote and was refused, while b6 took them first, is certified, and has every honest replica's lock. With `-r 100`, b6 is committed and the same rows say "moved to b6". No document gives the rule, and b8 does have the requests, so I didn't count it as a bug.
+2. **Should a cut that names every replica be refused?** `--cut A,B,C,D:2-3` is labelled "(A B C D cut off)", but cuts nothing, since a group's members still reach each other. Someone who wanted a blackout sees four votes in each of those rounds.
+
+### What I tried
+
+- 60,000 random scripts, with 2 to 40 replicas, every kind of fault and `--without`:
+  - Without `--restart`, each printed the same trace and picture as a build from before that option (a789d6b). About half had no attack options, and those also matched a build from before them (4e8dd3f).
+  - Adding `--restart` changed nothing before "restarts" in the trace, and nothing at all if there was no such vote. `--trace` never changed the picture.
+  - Each block that an honest replica voted for, or that anyone fetched, had been sent to it at least 6 ms earlier, and not across a cut unless the round was stuck.
+  - Each "moved to" named a block that has the request and isn't abandoned, and each "waiting again" had no such block.
+- About 50 large runs on bad networks: up to 100 in 100 lost or late, lasting even splits, a quarter of 100 replicas catching up at once, and a restart or a return at the end of a long stall. None took minutes. The slowest was `-n 3000 --silent 3`, at 29 s against 3 s with no silent leader.
+- By hand: other spellings of a second `--restart`, the most negative seed, replica names at the edge of the numbers, bytes that aren't text, a committee too large for memory, and a full disk for the output. Each ran or stopped as it should. `--cut A,A:4` is labelled "(A A cut off)", which is harmless.
