@@ -457,3 +457,34 @@ test "a replica that casts no vote in the round doesn't restart" with scenarios 
     """
   expect_run("-r 8 --silent 5 --restart B:5", 0, drawn)
 }
+
+test "a replica that was cut off executes all that it missed" with scenarios {
+  drawn = """
+    round  leader         tree   votes  requests
+                          ■ b0
+        1  A (D cut off)  ■ b1       3  r1..r300
+        2  B (D cut off)  ■ b2       3  r301..r600
+        3  C (D cut off)  ■ b3       3  r601..r900
+        4  D (D cut off)  │
+        5  A (D cut off)  ■ b5       3  r901..r1500
+        6  B (D cut off)  ■ b6       3  r1501..r1800
+        7  C (D cut off)  ■ b7       3  r1801..r2100
+        8  D (D cut off)  │
+        9  A (D cut off)  ■ b9       3  r2101..r2700  ◀ commit B C D
+       10  B              ■ b10      4  r2701..r3000  ◀ commit A  ◁ lock B C D
+       11  C              ● b11      4  r3001..r3300  ◁ lock A
+       12  D              ● b12      4  r3301..r3600
+
+    ■ committed   ● certified   ○ proposed   ✕ abandoned
+
+    replica  lock  commit  round  executed  waiting  fetched  pruned
+    A        b11   b10        13      3000        0        0       0
+    B        b10   b9         12      2700      300        0       0
+    C        b10   b9         12      2700      300        0       0
+    D        b10   b9         12      2700      300        7       0
+
+    0 of 4 lied, which is fewer than a third. A quorum is 3.
+    The honest replicas' committed chains agree.
+    """
+  expect_run("-r 12 --requests 300 --cut D:1-9", 0, drawn)
+}

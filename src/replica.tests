@@ -215,6 +215,16 @@ test "a replica in a large committee is quick to handle a message from everyone"
   expect bench.replica.round() == 2
 }
 
+test "a replica is quick to commit a long branch whose requests are all pending" {
+  var bench = Bench()
+  rounds = List.filled_by(150_000, i => i + 2)
+  for request in requests(rounds) { _ = bench.handle(:request(request)) }
+  _ = bench.handle(:message(1, :blocks(grow(edit bench.notary, rounds))))
+  committed = rounds.size - 3
+  expect bench.replica.pool.executed.keys() == requests(rounds[..committed])
+  expect bench.replica.pool.pending.keys() == requests(rounds[committed..])
+}
+
 test "a certificate that begins a round is passed on, unless the round's proposal has it" {
   var bench = Bench()
   branch = grow(edit bench.notary, [1, 2, 3, 4, 5])
