@@ -30,6 +30,16 @@ pub spec fn appended(log: [Request], requests: [Request]) -> [Request] {
   if earlier.has(last) { earlier } else { earlier + [last] }
 }
 
+// A log, followed by the requests of these blocks, in order and without repeats.
+pub spec fn log_after(log: [Request], blocks: [Block]) -> [Request] {
+  claim every request: Request {
+    result.has(request) == (log.has(request) or any block in blocks { block.requests.has(request) })
+  }
+
+  last = blocks.last() else return log
+  appended(log_after(log, blocks[..blocks.size - 1]), last.requests)
+}
+
 // The requests of a chain of blocks, in order and without repeats.
 pub spec fn log_of(chain: [Block]) -> [Request] {
   claim every request: Request {
@@ -40,6 +50,13 @@ pub spec fn log_of(chain: [Block]) -> [Request] {
   appended(log_of(chain[..chain.size - 1]), last.requests)
 }
 
+// Executing a chain in two parts gives the same log.
+pub proof fn log_continues(chain: [Block], later: [Block]) {
+  claim log_of(chain + later) == log_after(log_of(chain), later)
+
+  if later.size > 0 { log_continues(chain, later[..later.size - 1]) }
+}
+
 pub fn Pool.submit(edit self, request: Request) {
   claim @pending.has(request) or @executed.has(request)
   claim identical(@executed, old @executed)
@@ -47,16 +64,32 @@ pub fn Pool.submit(edit self, request: Request) {
   if not @executed.has(request) { @pending.add(request) }
 }
 
-// Executes a committed block's requests. One that a liar has repeated is skipped.
-pub fn Pool.execute(edit self, committed: Block) {
+// Executes the requests of newly committed blocks. One that a liar has repeated is skipped.
+//
+// This visits every pending request, and a replica that's catching up has all that it missed
+// pending. So give it a whole commit at once, and not a block at a time.
+pub fn Pool.execute(edit self, committed: [Block]) {
   claim every request: Request {
-    @executed.has(request) == ((old @executed).has(request) or committed.requests.has(request))
+    @executed.has(request)
+      == ((old @executed).has(request) or any block in committed { block.requests.has(request) })
   }
 
-  claim @executed.keys() == appended((old @executed).keys(), committed.requests)
+  claim @executed.keys() == log_after((old @executed).keys(), committed)
+  claim every request in @pending { (old @pending).has(request) }
 
-  @executed.extend(committed.requests)
+  for at, block in committed {
+    invariant @executed.keys() == log_after((old @executed).keys(), committed[..at])
+
+    append(edit @executed, block.requests)
+  }
+
   @pending.retain(request => not @executed.has(request))
+}
+
+fn append(edit log: Set<Request>, requests: [Request]) {
+  claim log.keys() == appended((old log).keys(), requests)
+
+  log.extend(requests)
 }
 
 // The requests that still need a place on this branch, oldest first.

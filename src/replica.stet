@@ -10,7 +10,7 @@ import ./ledger { Ledger, ledger_still_agrees }
 import ./message { Action, Event, Message, Timeout }
 import ./notary { Notary, next_face, path_carries }
 import ./pacemaker { Pacemaker }
-import ./pool { Pool, log_of }
+import ./pool { Pool, log_continues, log_of }
 import ./tally { Tally }
 import ./tree { Tree }
 import ./voter { Voter, voter_still_agrees }
@@ -268,24 +268,16 @@ fn Replica.commit(
   notary: Notary,
   edit out: List<Action>,
 ) {
+  claim every request in @pool.pending { (old @pool.pending).has(request) }
+
   count = @ledger.commit(branch, top, notary) catch _ {
     panic("the tree holds only verified blocks, and is rooted at the ledger's tip")
   }
 
   if count == 0 { return }
-  for at, block in branch[..count] {
-    // The log catches up with the ledger, a block at a time.
-    invariant @pool.executed.keys() == log_of(old @ledger.blocks + branch[..at])
-    invariant every request in old @pool.pending {
-      @pool.pending.has(request) or @pool.executed.has(request)
-    }
-
-    invariant every request in @pool.pending { (old @pool.pending).has(request) }
-
-    @pool.execute(block)
-    out.push(:report(:committed(block)))
-  }
-
+  @pool.execute(branch[..count])
+  proof log_continues(old @ledger.blocks, branch[..count])
+  for block in branch[..count] { out.push(:report(:committed(block))) }
   for block in @tree.prune(branch[..count]) { out.push(:report(:pruned(block))) }
 }
 
