@@ -488,3 +488,94 @@ test "a replica that was cut off executes all that it missed" with scenarios {
     """
   expect_run("-r 12 --requests 300 --cut D:1-9", 0, drawn)
 }
+
+test "a run that has stalled on a ruled-out branch says so, though the chains agree"
+    with scenarios {
+  drawn = """
+    round  leader       tree      votes  requests
+                        ■ b0
+        1  A            ├─■ b1        7  r1           ◀ commit A D E F G  ◁ lock A D E F G  too soon
+        2  B two-faced  │ ├─○ b2      4  r2
+                        │ ● b2'       5
+        3  C stale      ✕ b3'         7
+        4  D            ✕ b4          2  r1 r2 r3 r4  refused by B C E F G  r1 moved to b1  r2 moved to b2  r3 r4 waiting again
+        5  E
+        6  F
+
+    ■ committed   ● certified   ○ proposed   ✕ abandoned
+
+    replica   lock  commit  round  executed  waiting  fetched  pruned
+    A         b1    b1          7         1        5        1       2
+    B (liar)  b1    b1          7         1        5        1       1
+    C (liar)  b1    b1          7         1        5        0       0
+    D         b1    b1          7         1        5        1       2
+    E         b1    b1          7         1        5        1       1
+    F         b1    b1          7         1        5        1       1
+    G         b1    b1          7         1        5        1       1
+
+    2 of 7 lied, which is fewer than a third. A quorum is 5.
+    Rules switched off: third.
+    Stalled on a ruled-out branch: A D E F G.
+    The honest replicas' committed chains agree.
+    """
+  expect_run("-n 7 -r 6 --two-faced 2 --stale 3 --without third", 0, drawn)
+}
+
+test "the losing side of a conflict is stalled, and liars aren't named" with scenarios {
+  drawn = """
+    round  leader       tree     votes  requests
+                        ■ b0
+                        ├─╮
+        1  A two-faced  ■ │ b1       5  r1
+                        │ ■ b1'      5            ◀ commit F
+        2  B two-faced  │ ● b2       5  r1 r2     ◁ lock F
+                        ■ │ b2'      5            ◀ commit E
+        3  C two-faced  ● │ b3       5  r2 r3     ◁ lock E
+                        │ ● b3'      5
+        4  D two-faced  │ ● b4       5  r3 r4
+                        ● b4'        5
+        5  E            ○ b5         1  r4 r5     refused by A B C D F
+        6  F
+        7  A
+        8  B
+
+    ■ committed   ● certified   ○ proposed   ✕ abandoned
+
+    replica   lock  commit  round  executed  waiting  fetched  pruned
+    A (liar)  b2    b1'         9         0        8        3       1
+    B (liar)  b2    b1'         9         0        8        4       2
+    C (liar)  b2    b1'         9         0        8        5       3
+    D (liar)  b2    b1'         9         0        8        2       0
+    E         b3    b2'         9         1        5        0       0
+    F         b2    b1'         9         0        8        3       0
+
+    4 of 6 lied, which is a third or more. A quorum is 5.
+    Stalled on a ruled-out branch: F.
+    CONFLICT: E and F have committed different chains.
+    """
+  expect_run("-n 6 -r 8 --two-faced 1-4", 1, drawn)
+}
+
+test "a replica whose restart took its certificate back to b0's isn't stalled" with scenarios {
+  drawn = """
+    round  leader          tree  votes  requests
+                           ■ b0
+        1  A               ■ b1      4  r1
+        2  B               ■ b2      4  r2        ◀ commit A C D
+        3  C               ■ b3      4  r3        ◀ commit B  ◁ lock A C D
+        4  D               ● b4      4  r4        ◁ lock B
+        5  A (A restarts)  ● b5      4  r5
+
+    ■ committed   ● certified   ○ proposed   ✕ abandoned
+
+    replica  lock  commit  round  executed  waiting  fetched  pruned
+    A        b3    b2          5         2        3        0       0
+    B        b4    b3          6         3        0        0       0
+    C        b3    b2          5         2        1        0       0
+    D        b3    b2          5         2        1        0       0
+
+    0 of 4 lied, which is fewer than a third. A quorum is 3.
+    The honest replicas' committed chains agree.
+    """
+  expect_run("-r 5 --restart A:5", 0, drawn)
+}
