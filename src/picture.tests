@@ -1,6 +1,7 @@
 import ./committee { Committee }
 import ./fixtures { Picks, four_without, rule_subsets, script_for, set_leader }
-import ./script { Conduct }
+import ./rules { Rules }
+import ./script { Conduct, Restart }
 import ./simulation
 
 fn drawing(size: Int, rounds: Int, misconduct: [(Round, Conduct)], seed: Int = 1) -> Text {
@@ -163,6 +164,62 @@ test "a commit is marked too soon just when no three in a row decide it" (
       is_early = row.contains("■") and not has_three_chain(block.id, blocks, certified)
       expect row.ends_with("too soon") == is_early
       if is_early { expect dropped.has(:third) or dropped.has(:consecutive) }
+    }
+  }
+}
+
+type Seats = Int where 2 <= it <= 7
+
+// A script in which any number may lie, on a network that may be bad.
+data Brawl {
+  size: Seats,
+  leaders: [Conduct?; 12],
+  picks: [Picks; 12],
+  restart: (u8, u8)?,
+  loss: u8,
+  late: u8,
+  seed: Int,
+}
+
+fn Brawl.script(self, dropped: [Rule]) -> Script {
+  committee = Committee { size: @size, rules: Rules.without(dropped) }
+  var script = Script { committee, rounds: 12, loss: @loss % 24, late: @late % 101, seed: @seed }
+  for at, conduct in @leaders {
+    set_leader(edit script, at + 1, conduct else :honest, @picks[at])
+  }
+
+  if @restart is some((who, when)) and not script.liars().has(Int(who) % @size) {
+    script.restart = Restart { replica: Int(who) % @size, round: 1 + when % 12 }
+  }
+
+  script
+}
+
+// A block and all of its ancestors.
+fn lineage(id: BlockId, chronicle: Chronicle) -> List<BlockId> {
+  var ids: List<BlockId> = [id]
+  if id != genesis_id { ids += lineage(chronicle.proposals[id].parent(), chronicle) }
+  ids
+}
+
+test "the stalled are the honest replicas whose highest certificate forks from their commit" (
+  brawl: Brawl,
+) {
+  for dropped in rule_subsets {
+    script = brawl.script(dropped)
+    var chronicle = Chronicle {}
+    cluster = simulation.run(script, (_, observation) => chronicle.record(observation))
+    stalled = cluster.honest().filter(id => {
+      top = cluster.replicas[id].tally.highest.block
+      tip = cluster.replicas[id].ledger.tip()
+      not lineage(top, chronicle).has(tip) and not lineage(tip, chronicle).has(top)
+    })
+
+    drawn = draw(script, cluster, chronicle)
+    expect drawn.count("Stalled") == Int(not stalled.is_empty())
+    if not stalled.is_empty() {
+      expect drawn.lines().reversed()[1]
+        == "Stalled on a ruled-out branch: {names.replicas(stalled)}."
     }
   }
 }

@@ -20,7 +20,7 @@ pub type Replica {
   pub readonly ledger: Ledger = Ledger(),
   pub readonly tree: Tree = Tree(),
   pub readonly pool: Pool = Pool(),
-  tally: Tally = Tally(),
+  pub readonly tally: Tally = Tally(),
   pacemaker: Pacemaker,
   proposals: Map<Round, Block> = Map(),  // These wait for their round, or for their ancestors.
   last_proposed: Round = 0,
