@@ -37,7 +37,7 @@ pub fn draw(script: Script, cluster: Cluster, chronicle: Chronicle) -> Text {
   decided = decided_by_full_rules(blocks, chronicle, cluster)
   picture = Picture { script, cluster, chronicle, blocks, fates, decided, carriers }
   legend = Fate.all.map(fate => "{fate.mark} {fate.name}").join("   ")
-  "{picture.tree()}\n{legend}\n\n{picture.replicas()}\n{verdict(cluster)}"
+  "{picture.tree()}\n{legend}\n\n{picture.replicas()}\n{picture.verdict()}"
 }
 
 // A block counts as committed if any honest replica has committed it, and as certified if a quorum
@@ -186,11 +186,11 @@ fn Picture.replica_row(self, id: ReplicaId) -> List<Text> {
   ]
 }
 
-fn verdict(cluster: Cluster) -> Text {
-  committee = cluster.notary.committee
-  liars = cluster.liars().size
+fn Picture.verdict(self) -> Text {
+  committee = @cluster.notary.committee
+  liars = @cluster.liars().size
   share = if liars <= committee.tolerated() { "fewer than a third" } else { "a third or more" }
-  finding = if cluster.conflict() is some((a, b)) {
+  finding = if @cluster.conflict() is some((a, b)) {
     "CONFLICT: {names.replica(a)} and {names.replica(b)} have committed different chains."
   } else {
     "The honest replicas' committed chains agree."
@@ -198,7 +198,25 @@ fn verdict(cluster: Cluster) -> Text {
 
   dropped = Rule.all.filter(rule => not committee.rules.has(rule)).map(rule => rule.name)
   caveat = if dropped.is_empty() { "" } else { "Rules switched off: {dropped.join(", ")}.\n" }
+  stalled = @cluster.honest().filter(id => @is_stalled(id))
+  stall = if stalled.is_empty() {
+    ""
+  } else {
+    "Stalled on a ruled-out branch: {names.replicas(stalled)}.\n"
+  }
+
   "{liars} of {committee.size} lied, which is {share}. A quorum is {committee.quorum()}.\n"
     + caveat
+    + stall
     + finding
+}
+
+// Whether a replica's own commit has ruled out the block of its highest certificate. This goes by
+// the tree as drawn, since the replica may have pruned that branch, or have yet to fetch it.
+fn Picture.is_stalled(self, id: ReplicaId) -> Bool {
+  ledger = @cluster.replicas[id].ledger
+  var block = @cluster.replicas[id].tally.highest.block
+  if ledger.get(block) is not none { return false }
+  while block.round > ledger.tip().round { block = @chronicle.proposals[block].parent() }
+  block != ledger.tip()
 }
