@@ -60,6 +60,13 @@ test "the picture says who was cut off, who restarted, and which round got stuck
   })
 }
 
+test "a separate cut for each replica parts them all" with scenarios {
+  with_tool(() => {
+    ran = run_command("--cut A:2 --cut B:2 --cut C:2 --cut D:2")
+    expect ran.stdout.contains("2  B (A cut off) (B cut off) (C cut off) (D cut off) (stuck)")
+  })
+}
+
 table Mistake    | arguments: Str                 | complaint: Str {
   no_replicas    | "-n 0"                         | "at least 1"
   no_rounds      | "-r 0"                         | "at least 1"
@@ -68,6 +75,9 @@ table Mistake    | arguments: Str                 | complaint: Str {
   unreadable_cut | "--cut A"                      | "such as A,B:3-5"
   stranger       | "--silent E"                   | "there's no replica E"
   stranger_cut   | "--cut A,E:2"                  | "there's no replica E"
+  whole_cut      | "--cut A,B,C,D,A:2-3"          | "every replica"
+  lone_cut       | "-n 1 --cut A:2"               | "every replica"
+  meant_blackout | "--cut D,C,B,A:2-3"            | "a separate --cut for each would part them all"
   past_the_end   | "--stale 9-13"                 | "there's no round 13"
   clash          | "--silent D --two-faced 8"     | "round 8's leader can't be both silent and two-faced"
   no_parent      | "--propose 4"                  | "such as 4:b2 or 4:b2:B,C"
@@ -578,4 +588,28 @@ test "a replica whose restart took its certificate back to b0's isn't stalled" w
     The honest replicas' committed chains agree.
     """
   expect_run("-r 5 --restart A:5", 0, drawn)
+}
+
+test "a name that's repeated in a cut counts once" with scenarios {
+  drawn = """
+    round  leader         tree  votes  requests
+                          ■ b0
+        1  A              ■ b1      4  r1
+        2  B (A cut off)  ■ b2      3  r2        ◀ commit A C D
+        3  C              ■ b3      4  r3        ◀ commit B  ◁ lock A C D
+        4  D              ● b4      4  r4        ◁ lock B
+        5  A              ● b5      4  r5
+
+    ■ committed   ● certified   ○ proposed   ✕ abandoned
+
+    replica  lock  commit  round  executed  waiting  fetched  pruned
+    A        b3    b2          5         2        1        1       0
+    B        b4    b3          6         3        0        0       0
+    C        b3    b2          5         2        1        0       0
+    D        b3    b2          5         2        1        0       0
+
+    0 of 4 lied, which is fewer than a third. A quorum is 3.
+    The honest replicas' committed chains agree.
+    """
+  expect_run("-r 5 --cut A,A,A,A:2", 0, drawn)
 }
