@@ -1,5 +1,6 @@
 import server/scenarios { run_command }
-import ./fixtures { Picks, attacks }
+import ./fixtures { Picks, attacks, script_for }
+import ./names
 import ./rules { Rule }
 import ./script { Conduct }
 
@@ -110,6 +111,26 @@ test "a mistake in the options is explained, and exits with 2" with scenarios {
 }
 
 type Seats = Int where 1 <= it <= 7
+
+test "a cut is refused unless it parts someone, and its label names its side once each" (
+  size: Seats,
+  first: u8,
+  others: List<u8>,
+) with scenarios {
+  named = (others + [first]).map(pick => Int(pick) % size)
+  arguments = "-n {size} -r 1 --cut {names.group(named)}:1"
+  with_tool(() => {
+    ran = run_command(arguments)
+    if every id in 0..size { named.has(id) } {
+      expect ran.exit_code == 2 and ran.stdout == "" and ran.stderr.contains("every replica")
+    } else {
+      script = script_for(arguments)
+      side = script.committee.ids().filter(id => not script.separates(Int(first) % size, id, 1))
+      expect side.size < size and every id in 0..size { side.has(id) == named.has(id) }
+      expect ran.exit_code == 0 and ran.stdout.contains("1  A ({names.replicas(side)} cut off)")
+    }
+  })
+}
 
 test "any script can be run and drawn, however many lie" (
   size: Seats,
