@@ -41,6 +41,7 @@ These hold under any script, and across a restart. Only `--without` loosens any:
 - A message takes 6 to 10 ms, or up to 300 ms if it's late. A round times out after 100 ms, with no backoff. The same options always give the same run.
 - So that liars can't leave some replicas behind, a replica times out early once a third or more have timed out in its round. If a certificate takes it into a round that another leads, it passes that on to everyone, unless the round's proposal has it.
 - A cut's rounds are those of the replica that's furthest ahead.
+- A cut's replicas still reach each other, so one that names every replica is refused, even if there's only one. A separate cut for each is allowed. A name that's repeated within a cut counts once.
 - A round that lasts a second is marked as stuck. Every message then gets through until it ends, apart from a silent leader's proposal, so every run ends.
 - Once a replica passes the last round, timers stop and the messages in flight are delivered. So replicas can end at different commits.
 - The drawing marks only honest replicas' locks and commits. It calls a block committed if one of them has committed it, abandoned if such a commit rules it out (in a conflict, if every side has ruled it out), and certified if a quorum has voted for it, even if nobody collected the votes.

@@ -66,6 +66,7 @@ pub type Mismatch =
   | no_such_round(Round)
   | clash(Round, Conduct, Conduct)
   | late_parent(Round, BlockId)
+  | cut_of_everyone
   | no_liar
   | liar_restarts(ReplicaId)
   | lone_restart
@@ -76,6 +77,8 @@ pub fn Mismatch.message(self) -> Text {
     :no_such_round(round) => "there's no round {round}, unless you raise --rounds"
     :clash(round, a, b) => "round {round}'s leader can't be both {a.label} and {b.label}"
     :late_parent(round, parent) => "the parent {parent} must be from a round before {round}"
+    :cut_of_everyone =>
+      "a cut that names every replica cuts nothing; a separate --cut for each would part them all"
     :no_liar => "--withhold needs a liar, from --two-faced, --stale or --propose"
     :liar_restarts(id) => "--restart needs an honest replica, and {names.replica(id)} is a liar"
     :lone_restart => "--restart needs another replica to fetch from, so raise --replicas"
@@ -88,10 +91,7 @@ pub fn Options.script(self) -> Script {
     every rule: Rule { result.committee.rules.has(rule) == not @without.has(rule) }
   }
 
-  for cut in @cut {
-    @check_round(cut.rounds.last)
-    for id in cut.group { @check_replica(id) }
-  }
+  for cut in @cut { @check_cut(cut) }
 
   var misconduct = Map<Round, Conduct>()
   @assign(@silent, :silent, edit misconduct)
@@ -150,6 +150,12 @@ fn Options.rounds_of(self, turns: Turns) -> List<Round> {
   }
 
   rounds
+}
+
+fn Options.check_cut(self, cut: Cut) {
+  @check_round(cut.rounds.last)
+  for id in cut.group { @check_replica(id) }
+  if cut.group.size == @replicas { fail Mismatch.cut_of_everyone }
 }
 
 fn Options.check_proposal(self, proposal: Proposal) {

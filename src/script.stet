@@ -34,7 +34,8 @@ pub Cut is FromText {
 
   fn read(text: Str) -> Cut? {
     (who, rounds) = text.cut(':')
-    Cut { group: try names.read_group(who), rounds: try Span.read(try rounds) }
+    group = Set.of(try names.read_group(who)).keys()  // A repeated name counts once.
+    Cut { group, rounds: try Span.read(try rounds) }
   }
 }
 
