@@ -634,3 +634,32 @@ test "a name that's repeated in a cut counts once" with scenarios {
     """
   expect_run("-r 5 --cut A,A,A,A:2", 0, drawn)
 }
+
+test "a request has moved to a certified block, and not to a later one that was refused"
+    with scenarios {
+  drawn = """
+    round  leader   tree     votes  requests
+                    ■ b0
+        1  A stale  ├─✕ b1'      2
+        2  B        ├─✕ b2       2  r1 r2 r3     r1 r2 r3 moved to b6
+        3  C        ├─✕ b3       2  r1 r2 r3     r1 r2 r3 moved to b6
+        4  D        ├─✕ b4       4  r1 r2 r3 r4  r1 r2 r3 r4 moved to b6
+        5  A stale  ■ b5'        4               ◀ commit B C D
+        6  B        ├─● b6       3  r1..r6       ◁ lock B C D
+        7  C        │ ● b7       3  r7 r8
+        8  D        ├─○ b8       1  r1..r8       refused by A B
+        9  A stale  ○ b9'        1               refused by D
+
+    ■ committed   ● certified   ○ proposed   ✕ abandoned
+
+    replica   lock  commit  round  executed  waiting  fetched  pruned
+    A (liar)  b6    b5'        10         0        1        0       4
+    B         b6    b5'        10         0        1        0       4
+    C         b6    b5'        10         0        1        0       4
+    D         b6    b5'        10         0        1        1       4
+
+    1 of 4 lied, which is fewer than a third. A quorum is 3.
+    The honest replicas' committed chains agree.
+    """
+  expect_run("-r 9 --late 75 --seed 6921 --stale A", 0, drawn)
+}
