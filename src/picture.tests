@@ -223,3 +223,41 @@ test "the stalled are the honest replicas whose highest certificate forks from t
     }
   }
 }
+
+// A block's row, as a reader sees it.
+data Row { block: Block, mark: Text, line: Text }
+
+fn rows_of(drawn: Str, chronicle: Chronicle) -> List<Row> {
+  by_name = Map.of(chronicle.proposals.values(), block => (block.id.text(), block))
+  drawn.cut_text("\n\n").0.lines().filter_map(line => {
+    block = try by_name.get(try line.words().first_where(word => word.starts_with("b")))
+    fate = try Fate.all.first_where(fate => line.contains(fate.mark))
+    Row { block, mark: fate.mark, line }
+  })
+}
+
+// Where a reader should look for a request whose block was abandoned.
+fn whereabouts(request: Request, rows: [Row]) -> Text {
+  for mark in ["■", "●", "○"] {
+    found = rows.last_where(row => row.mark == mark and row.block.requests.has(request))
+    if found is some(row) { return "moved to {row.block.id}" }
+  }
+
+  "waiting again"
+}
+
+test "an abandoned request has moved to the block that got furthest with it" (brawl: Brawl) {
+  for dropped in rule_subsets {
+    script = brawl.script(dropped)
+    var chronicle = Chronicle {}
+    cluster = simulation.run(script, (_, observation) => chronicle.record(observation))
+    rows = rows_of(draw(script, cluster, chronicle), chronicle)
+    expect rows.size == chronicle.proposals.size
+    for row in rows.filter(row => row.mark == "✕") {
+      for group in row.block.requests.chunks_by(request => whereabouts(request, rows)) {
+        remark = "{names.requests(group)} {whereabouts(group[0], rows)}"
+        expect "{row.line}  ".contains("  {remark}  ")
+      }
+    }
+  }
+}
