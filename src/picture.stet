@@ -22,18 +22,13 @@ type Picture {
   blocks: List<Block>,  // Every proposal, oldest first.
   fates: Map<BlockId, Fate>,
   decided: Set<BlockId>,
-  carriers: Map<Request, BlockId>,  // The latest block that has each request and isn't abandoned.
+  carriers: Map<Request, BlockId>,
 }
 
 pub fn draw(script: Script, cluster: Cluster, chronicle: Chronicle) -> Text {
   blocks = chronicle.proposals.values().sorted_by(block => (block.round(), block.id.face))
   fates = fates_of(blocks, cluster)
-  var carriers = Map<Request, BlockId>()
-  for block in blocks {
-    if fates[block.id] == :abandoned { continue }
-    for request in block.requests { carriers[request] = block.id }
-  }
-
+  carriers = carriers_of(blocks, fates)
   decided = decided_by_full_rules(blocks, chronicle, cluster)
   picture = Picture { script, cluster, chronicle, blocks, fates, decided, carriers }
   legend = Fate.all.map(fate => "{fate.mark} {fate.name}").join("   ")
@@ -65,6 +60,20 @@ fn fates_of(blocks: [Block], cluster: Cluster) -> Map<BlockId, Fate> {
   }
 
   fates
+}
+
+// Of the blocks that have each request and aren't abandoned, the one that got furthest. Among
+// equals, it's the last drawn.
+fn carriers_of(blocks: [Block], fates: Map<BlockId, Fate>) -> Map<Request, BlockId> {
+  var carriers = Map<Request, BlockId>()
+  for fate in [Fate.proposed, :certified, :committed] {
+    for block in blocks {
+      if fates[block.id] != fate { continue }
+      for request in block.requests { carriers[request] = block.id }
+    }
+  }
+
+  carriers
 }
 
 // Genesis, each first of three certified blocks in consecutive rounds, and the ancestors of those.
