@@ -305,6 +305,52 @@ test "the rules hold in any storm, on any network" (storm: Storm, loss: Percent,
   play(script).check_rules(script)
 }
 
+fn Simulation.finish(edit self, edit seen: List<Observation>) {
+  while @timeline.next() is some(delivery) {
+    @deliver(delivery, (_, observation) => seen.push(observation))
+  }
+}
+
+// Sends a message from each replica to each, and says who gets one and how soon.
+fn Simulation.probe(edit self) -> List<(ReplicaId, Duration)> {
+  sent = @timeline.now
+  for from in @script.committee.ids() {
+    for to in @script.committee.ids() { @carry(from, to, Frozen.of(Event.start)) }
+  }
+
+  var arrivals = List<(ReplicaId, Duration)>()
+  while @timeline.next() is some(delivery) { arrivals.push((delivery.to, delivery.at - sent)) }
+  arrivals
+}
+
+test "after the last round, nothing gets stuck and its faults hold, however late a message is" (
+  storm: Storm,
+  loss: Percent,
+  late: Percent,
+  delay_ms: u16,
+) {
+  script = Script { ..storm.script(stormy_rounds), loss, late }
+  var simulation = Simulation.start(script), seen = List<Observation>()
+  simulation.finish(edit seen)
+  simulation.timeline.schedule(Duration.from_ms(delay_ms), 0, Frozen.of(Event.start))
+  simulation.finish(edit seen)
+
+  ended = seen.find_where(observation => {
+    observation is :acted(_, :report(:entered(round))) and round > script.rounds
+  }) else panic("a run gets past its last round")
+
+  expect not seen[ended..].any(observation => observation is :stuck(_))
+
+  var in_last_round = Simulation {
+    script,
+    cluster: simulation.cluster,
+    rng: simulation.rng,
+    round: script.rounds,
+  }
+
+  expect simulation.probe() == in_last_round.probe()
+}
+
 fn check_under_any_rules(take script: Script) {
   for dropped in rule_subsets {
     script.committee.rules = Rules.without(dropped)
