@@ -43,7 +43,7 @@ These hold under any script, and across a restart. Only `--without` loosens any:
 - A cut's rounds are those of the replica that's furthest ahead.
 - A cut's replicas still reach each other, so one that names every replica is refused, even if there's only one. A separate cut for each is allowed. A name that's repeated within a cut counts once.
 - A round that lasts a second is marked as stuck. Every message then gets through until it ends, apart from a silent leader's proposal, so every run ends.
-- Once a replica passes the last round, timers stop and the messages in flight are delivered. So replicas can end at different commits.
+- Once a replica passes the last round, timers stop and the messages in flight are delivered. So replicas can end at different commits. Nothing becomes stuck after that, and the last round's cuts, the loss and the lateness hold until the run ends.
 - The drawing marks only honest replicas' locks and commits. It calls a block committed if one of them has committed it, abandoned if such a commit rules it out (in a conflict, if every side has ruled it out), and certified if a quorum has voted for it, even if nobody collected the votes.
 - "moved to" names a block that has the request and is drawn committed, or failing that certified, or failing that proposed. Among equals it names the last drawn. With no such block, the request is "waiting again".
 - A replica may fetch a block that it has pruned, to see where a certificate leads. It then counts again under fetched and pruned.

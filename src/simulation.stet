@@ -51,18 +51,17 @@ fn Simulation.start(script: Script) -> Simulation {
 
 fn Simulation.deliver(edit self, delivery: Delivery, observe: fn(Duration, Observation)) {
   // After the last round, timers stop and the messages that are left drain away. That has no time
-  // limit, since a scattered branch is fetched a block at a time.
+  // limit, since a scattered branch is fetched a block at a time, and no round is left to be stuck.
   is_draining = @round > @script.rounds
   if is_draining and delivery.event is :timer(_) { return }
 
   now = @timeline.now
-  if now - @round_began > patience * 2 and not is_draining {
-    panic("a round ends once every message gets through")
-  }
-
-  if now - @round_began > patience and not @is_healed {
-    @is_healed = true
-    observe(now, :stuck(@round))
+  if not is_draining and now - @round_began > patience {
+    if now - @round_began > patience * 2 { panic("a round ends once every message gets through") }
+    if not @is_healed {
+      @is_healed = true
+      observe(now, :stuck(@round))
+    }
   }
 
   actor = delivery.to
