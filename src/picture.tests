@@ -15,9 +15,14 @@ fn drawing(size: Int, rounds: Int, misconduct: [(Round, Conduct)], seed: Int = 1
   drawing_of(script)
 }
 
-fn drawing_of(script: Script) -> Text {
+fn play(script: Script) -> (Cluster, Chronicle) {
   var chronicle = Chronicle {}
   cluster = simulation.run(script, (_, observation) => chronicle.record(observation))
+  (cluster, chronicle)
+}
+
+fn drawing_of(script: Script) -> Text {
+  (cluster, chronicle) = play(script)
   draw(script, cluster, chronicle)
 }
 
@@ -151,8 +156,7 @@ test "a commit is marked too soon just when no three in a row decide it" (
       set_leader(edit script, at + 1, conduct else :honest, picks[at])
     }
 
-    var chronicle = Chronicle {}
-    cluster = simulation.run(script, (_, observation) => chronicle.record(observation))
+    (cluster, chronicle) = play(script)
     blocks = chronicle.proposals.values()
     certified = chronicle.proposals.keys().filter(id => vote_count(id, cluster) >= 3)
     rows = draw(script, cluster, chronicle).lines()
@@ -207,8 +211,7 @@ test "the stalled are the honest replicas whose highest certificate forks from t
 ) {
   for dropped in rule_subsets {
     script = brawl.script(dropped)
-    var chronicle = Chronicle {}
-    cluster = simulation.run(script, (_, observation) => chronicle.record(observation))
+    (cluster, chronicle) = play(script)
     stalled = cluster.honest().filter(id => {
       top = cluster.replicas[id].tally.highest.block
       tip = cluster.replicas[id].ledger.tip()
@@ -249,8 +252,7 @@ fn whereabouts(request: Request, rows: [Row]) -> Text {
 test "an abandoned request has moved to the block that got furthest with it" (brawl: Brawl) {
   for dropped in rule_subsets {
     script = brawl.script(dropped)
-    var chronicle = Chronicle {}
-    cluster = simulation.run(script, (_, observation) => chronicle.record(observation))
+    (cluster, chronicle) = play(script)
     rows = rows_of(draw(script, cluster, chronicle), chronicle)
     expect rows.size == chronicle.proposals.size
     for row in rows.filter(row => row.mark == "✕") {

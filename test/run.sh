@@ -28,5 +28,6 @@ check 0 '(B restarts)' --rounds 50000 --two-faced D --restart B:49990
 check 0 '■ b1002' --rounds 1005 --silent 1 $(seq 3 3 999 | sed 's/^/--silent=/') --restart B:1000
 
 check 1 'CONFLICT: B and D' --rounds 1000 --withhold 3 --cut D:4-7 --propose 5:b0 --without lock
+check 0 'Stalled on a ruled-out branch: A D E F G.' -n 7 -r 20000 --two-faced 2 --stale 3 --without third
 check 0 '■ b19998' --rounds 20000 --two-faced D --withhold 1-20000 --without third
 check 0 "■ b19996'" --rounds 20000 $(seq 4 4 20000 | awk '{ print "--propose=" $1 ":b" $1 - 1 }')
