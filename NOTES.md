@@ -1,7 +1,7 @@
 # Notes
 
 ## Open questions
-- Should a restart ever lose the replica's last vote and its lock? The ticket has it come back "from its committed chain and its pending requests", and lists those two as neither kept nor lost. Without them it could break rules 2 and 3, and so rule 1, while it still counts as honest. So it keeps both, even under `--without`.
+None.
 
 ## Rules that must always hold
 These hold under any script, and across a restart. Only `--without` loosens any: `lock` lifts rule 3, `third` and `consecutive` change which blocks rule 4 asks for, and each gives up rules 1 and 6, which rest on those.
@@ -11,7 +11,7 @@ These hold under any script, and across a restart. Only `--without` loosens any:
 3. A replica leaves its locked branch only for a certificate that's newer than its lock.
 4. A block is committed only when it, or a descendant, is the first of three certified blocks in consecutive rounds. A replica commits it as soon as it holds those certificates and their whole branch, in whatever order they came. A commit is never undone.
 5. No request is lost or carried out twice. One on an abandoned branch goes back to waiting.
-6. With fewer than a third of the replicas silent or lying, and a timely network, commits keep coming, and a replica that fell behind catches up.
+6. With fewer than a third of the replicas silent or lying, and a timely network, commits keep coming, and a replica that fell behind catches up. It executes the same requests in the same order as the others, once each.
 7. A forged or malformed block, proposed or supplied, neither makes a replica panic nor keeps it from the genuine block.
 8. The verdict and the exit code report a conflict exactly when two honest replicas' committed chains have forked, however many lie. One that's only behind isn't in conflict.
 9. Every run ends without a crash.
@@ -35,7 +35,7 @@ These hold under any script, and across a restart. Only `--without` loosens any:
 - "lock ignored by" names the honest voters whose locks would have refused a block. "too soon" marks a committed block, other than b0, if neither it nor a descendant, even an abandoned one, is the first of three certified blocks in consecutive rounds, by the votes drawn. The trace has no line for these, or for a missing certificate.
 - A script may have a third or more lying, to show what breaks. It's refused if it gives a round two kinds of leader, names a round or a replica that the run lacks, has a parent that isn't from an earlier round or isn't spelled as it would be drawn, or withholds votes with no liar.
 - `--restart` restarts one honest replica once, just after it votes for a block of that round. It first finishes with the message that led to the vote, so the trace may show it lock or time out between the vote and "B restarts". With no such vote there's no restart and no label.
-- A restart keeps the committed chain, the executed and pending requests, the last vote, the lock, the round and its timer, and that the replica has proposed in that round. All else is as in a new replica: its highest certificate is b0's, it may ask again for a block that it had asked for, and it may time out early in a round that it had timed out in. It fetches nothing until a certificate or a proposal calls for it.
+- A restart keeps the committed chain, the executed and pending requests, the last vote, the lock, the round and its timer, and that the replica has proposed in that round, even under `--without`. All else is as in a new replica: its highest certificate is b0's, it may ask again for a block that it had asked for, and it may time out early in a round that it had timed out in. It fetches nothing until a certificate or a proposal calls for it.
 - The blocks that a restart loses don't count under pruned. One that's fetched again counts under fetched, and under pruned if a commit then rules it out.
 - A restart is refused if it's the second, is of a liar or of the only replica, or names a round or a replica that the run lacks. A silent leader may restart.
 - A message takes 6 to 10 ms, or up to 300 ms if it's late. A round times out after 100 ms, with no backoff. The same options always give the same run.

@@ -55,6 +55,8 @@ The honest replicas' committed chains agree.
 
 That line names each honest replica whose highest certificate, when the run ends, is for a block that's neither in its committed chain nor a descendant of its last commit. A leader has to extend its highest certificate, and its own commit has ruled that branch out, so it proposes nothing until it has a newer certificate on its own branch. The line goes by the tree as drawn, whichever blocks the replica holds, so one that's only behind isn't named. It can come with either verdict, and changes neither that nor the exit code. A run can also stall for reasons that it doesn't report, such as too many silent leaders.
 
+Catching up after a cut costs time in proportion to what was missed, so `-r 200000 --cut D:1-199990` takes about 2 s, as it does with no cut.
+
 A long stall costs time and memory in proportion to the square of its length, since a replica reads its whole uncommitted branch in each round, and each proposal has every waiting request. `-n 3 --silent C -r 8000` takes 5 s, and `--silent 1-20000 -r 20005` takes 1.5 GB. A replica on the losing side of a conflict is stalled for the rest of the run. If liars who make a quorum by themselves scatter a hidden branch among them, fetching it costs the cube of its length, which is most of a minute for 1,600 blocks.
 
 ## Restarting a replica
@@ -217,8 +219,8 @@ The proofs are about the replicas themselves. That the trace, the picture, the l
 
 The proofs don't say that anything is ever proposed, voted for or committed, that leaders take turns, or that a run ends. Tests with generated scripts check that, under the full rules, commits keep coming with fewer than a third faulty, that everyone catches up once faults end, and that no request is committed twice. They try the scripted liars, one that sends junk ahead of every proposal, and liars who choose which replicas hear their proposals, certificates and timeouts, and when. That isn't every way to lie.
 
-The three attacks above are tested with and without their rules. They and the generated scripts also run with every combination of rules switched off, to check that each run ends and breaks no other rule. "Too soon" and the list of stalled replicas are compared with slow models.
+The three attacks above are tested with and without their rules. They and the generated scripts also run with every combination of rules switched off, to check that each run ends and breaks no other rule. "Too soon", "moved to" and the list of stalled replicas are compared with slow models.
 
 Generated scripts also run with a restart, to check that it comes only after the scripted vote, breaks no rule and doesn't stop the commits. No restart lets one of the three attacks through the full rules.
 
-Fetching, which blocks are pruned, the network, the scripted liars and their withheld votes, the options and the drawing are tested too. Code outside a replica isn't proved never to panic. That a stuck round ends within another second is checked on every run.
+The time to catch up is compared with that of the same run with no cut, in eight large runs. Fetching, which blocks are pruned, the network, the scripted liars and their withheld votes, the options and the drawing are tested too. Code outside a replica isn't proved never to panic. That a stuck round ends within another second is checked on every run.

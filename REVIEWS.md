@@ -1,5 +1,7 @@
 # Reviews
 
+Both bugs below have since been fixed, and the owner has settled all four questions. README.md and NOTES.md say what holds now.
+
 ## 2027-01-08, at 6cf7496
 
 One bug, which is about speed. I saw no wrong answer, lost request or panic.
