@@ -45,6 +45,19 @@ test "the trace has a restart once, after the vote and the lock that came with i
   })
 }
 
+test "the trace says why a block is refused, and when a round is stuck" with scenarios {
+  (arguments, sentence) = each(
+    ("-r 4 --stale 4", "A refuses b4': the certificate is no newer than its lock"),
+    ("-r 5 --propose 5:b0", "B refuses b5': a commit has ruled out that branch"),
+    ("-r 4 --propose 4:b3:B --propose 4:b3:B", ": it has already voted in that round"),
+    ("-r 2 --cut A,B:2", "round 2 is stuck, so every message gets through until it ends"),
+  )
+
+  with_tool(() => {
+    expect run_command(escaped("{arguments} --trace")).stdout.contains("{sentence}\n")
+  })
+}
+
 test "the help gives --restart, and only it is refused for being repeated" with scenarios {
   with_tool(() => {
     help = run_command("--help").stdout
@@ -95,6 +108,7 @@ table Mistake    | arguments: Str                 | complaint: Str {
   late_restart   | "--restart B:13"               | "there's no round 13"
   two_restarts   | "--restart A:3 --restart B:5"  | "only once"
   same_restart   | "--restart=B:5 --restart=B:5"  | "only once"
+  two_mistakes   | "--restart A:3 --restart E:5"  | "only once"
   liar_restart   | "--two-faced 3 --restart C:5"  | "C is a liar"
   early_restart  | "--propose 8:b7 --restart D:2" | "D is a liar"
   lone_restart   | "-n 1 --restart A:2"           | "another replica to fetch from"
@@ -789,4 +803,184 @@ test "the trace calls no round stuck while the last messages are late" with scen
     The honest replicas' committed chains agree.
     """
   expect_run("-n 7 -r 3 --late 100 --loss 20 --cut E:1-3 --seed 484 --trace", 0, drawn)
+}
+
+test "with no faults, the next leader ends a step ahead" with scenarios {
+  drawn = """
+    round  leader  tree  votes  requests
+                   ■ b0
+        1  A       ■ b1      4  r1
+        2  B       ■ b2      4  r2
+        3  C       ■ b3      4  r3        ◀ commit A B D
+        4  D       ■ b4      4  r4        ◀ commit C  ◁ lock A B D
+        5  A       ● b5      4  r5        ◁ lock C
+        6  B       ● b6      4  r6
+
+    ■ committed   ● certified   ○ proposed   ✕ abandoned
+
+    replica  lock  commit  round  executed  waiting  fetched  pruned
+    A        b4    b3          6         3        1        0       0
+    B        b4    b3          6         3        1        0       0
+    C        b5    b4          7         4        0        0       0
+    D        b4    b3          6         3        1        0       0
+
+    0 of 4 lied, which is fewer than a third. A quorum is 3.
+    The honest replicas' committed chains agree.
+    """
+  expect_run("-r 6", 0, drawn)
+}
+
+test "a lone replica is its own quorum, and commits with no requests" with scenarios {
+  drawn = """
+    round  leader  tree  votes  requests
+                   ■ b0
+        1  A       ■ b1      1
+        2  A       ■ b2      1
+        3  A       ■ b3      1            ◀ commit A
+        4  A       ● b4      1            ◁ lock A
+        5  A       ● b5      1
+
+    ■ committed   ● certified   ○ proposed   ✕ abandoned
+
+    replica  lock  commit  round  executed  waiting  fetched  pruned
+    A        b4    b3          6         0        0        0       0
+
+    0 of 1 lied, which is fewer than a third. A quorum is 1.
+    The honest replicas' committed chains agree.
+    """
+  expect_run("-n 1 -r 5 --requests 0", 0, drawn)
+}
+
+test "the locks refuse a stale leader's block" with scenarios {
+  drawn = """
+    round  leader   tree     votes  requests
+                    ■ b0
+        1  A        ■ b1         4  r1
+                    ├─╮
+        2  B        ■ │ b2       4  r2
+        3  C        ■ │ b3       4  r3
+        4  D stale  │ ✕ b4'      1            refused by A B C
+        5  A        ■ b5         4  r4 r5     ◀ commit B C
+        6  B        ■ b6         4  r6        ◀ commit A  ◁ lock B C
+        7  C        ● b7         4  r7        ◁ lock A
+        8  D        ● b8         4  r8
+
+    ■ committed   ● certified   ○ proposed   ✕ abandoned
+
+    replica   lock  commit  round  executed  waiting  fetched  pruned
+    A         b7    b6          9         6        0        0       1
+    B         b6    b5          8         5        1        0       1
+    C         b6    b5          8         5        1        0       1
+    D (liar)  b6    b5          8         5        1        0       1
+
+    1 of 4 lied, which is fewer than a third. A quorum is 3.
+    The honest replicas' committed chains agree.
+    """
+  expect_run("-r 8 --stale 4", 0, drawn)
+}
+
+test "a leader that's two-faced in every turn delays requests, and loses none" with scenarios {
+  drawn = """
+    round  leader       tree    votes  requests
+                        ■ b0
+        1  A            ■ b1        4  r1
+        2  B            ■ b2        4  r2
+        3  C            ■ b3        4  r3
+        4  D two-faced  ├─✕ b4      2  r4        r4 moved to b5
+                        ■ b4'       3
+        5  A            ■ b5        4  r4 r5
+        6  B            ■ b6        4  r6        ◀ commit A C
+        7  C            ■ b7        4  r7        ◀ commit B  ◁ lock A C
+        8  D two-faced  ├─○ b8      2  r8
+                        ● b8'       3            ◁ lock B
+        9  A            ● b9        4  r8 r9
+
+    ■ committed   ● certified   ○ proposed   ✕ abandoned
+
+    replica   lock  commit  round  executed  waiting  fetched  pruned
+    A         b7    b6          9         6        2        2       1
+    B         b8'   b7         10         7        0        0       0
+    C         b7    b6          9         6        2        0       0
+    D (liar)  b7    b6          9         6        2        0       1
+
+    1 of 4 lied, which is fewer than a third. A quorum is 3.
+    The honest replicas' committed chains agree.
+    """
+  expect_run("-r 9 --two-faced D", 0, drawn)
+}
+
+test "an even split is stuck until the network lets everything through" with scenarios {
+  drawn = """
+    round  leader                   tree    votes  requests
+                                    ■ b0
+        1  A                        ■ b1        4  r1
+        2  B (A B cut off) (stuck)  ├─✕ b2      2  r2        r2 moved to b3
+        3  C                        ■ b3        4  r2 r3
+        4  D                        ■ b4        4  r4        ◀ commit A B C
+        5  A                        ■ b5        4  r5        ◀ commit D  ◁ lock A B C
+        6  B                        ● b6        4  r6        ◁ lock D
+        7  C                        ● b7        4  r7
+
+    ■ committed   ● certified   ○ proposed   ✕ abandoned
+
+    replica  lock  commit  round  executed  waiting  fetched  pruned
+    A        b5    b4          7         4        1        0       1
+    B        b5    b4          7         4        1        0       1
+    C        b5    b4          7         4        1        0       0
+    D        b6    b5          8         5        0        0       0
+
+    0 of 4 lied, which is fewer than a third. A quorum is 3.
+    The honest replicas' committed chains agree.
+    """
+  expect_run("-r 7 --cut A,B:2", 0, drawn)
+}
+
+test "a silent leader's round gets stuck where a quorum needs everyone" with scenarios {
+  drawn = """
+    round  leader            tree  votes  requests
+                             ■ b0
+        1  A                 ■ b1      3  r1
+        2  B                 ■ b2      3  r2
+        3  C silent (stuck)  │
+        4  A                 ■ b4      3  r3 r4     ◀ commit A C
+        5  B                 ■ b5      3  r5        ◀ commit B  ◁ lock A C
+        6  C                 ● b6      3  r6        ◁ lock B
+        7  A                 ● b7      3  r7
+
+    ■ committed   ● certified   ○ proposed   ✕ abandoned
+
+    replica  lock  commit  round  executed  waiting  fetched  pruned
+    A        b5    b4          7         4        1        0       0
+    B        b6    b5          8         5        0        0       0
+    C        b5    b4          7         4        1        0       0
+
+    0 of 3 lied, which is fewer than a third. A quorum is 3.
+    The honest replicas' committed chains agree.
+    """
+  expect_run("-n 3 -r 7 --silent 3", 0, drawn)
+}
+
+test "a repeated option's last value counts, beside a single --restart=" with scenarios {
+  drawn = """
+    round  leader          tree  votes  requests
+                           ■ b0
+        1  A               ■ b1      4  r1
+        2  B               ■ b2      4  r2
+        3  C               ■ b3      4  r3        ◀ commit A B D
+        4  D (A restarts)  ■ b4      4  r4        ◀ commit C  ◁ lock A B D
+        5  A               ● b5      4  r5        ◁ lock C
+        6  B               ● b6      4  r6
+
+    ■ committed   ● certified   ○ proposed   ✕ abandoned
+
+    replica  lock  commit  round  executed  waiting  fetched  pruned
+    A        b4    b3          6         3        1        3       0
+    B        b4    b3          6         3        1        0       0
+    C        b5    b4          7         4        0        0       0
+    D        b4    b3          6         3        1        0       0
+
+    0 of 4 lied, which is fewer than a third. A quorum is 3.
+    The honest replicas' committed chains agree.
+    """
+  expect_run("-r 3 -r 6 --restart=A:4", 0, drawn)
 }
