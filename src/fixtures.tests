@@ -40,6 +40,7 @@ pub fn grow(edit notary: Notary, rounds: [Round]) -> List<Block> {
   branch
 }
 
+// A test writes a fixed script as its command line, so that a reader can run it too.
 pub fn script_for(line: Str) -> Script {
   cli.parse<Options>("hotstuff", line.words().list()).script()
 }

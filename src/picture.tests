@@ -4,30 +4,16 @@ import ./rules { Rules }
 import ./script { Conduct, Restart }
 import ./simulation
 
-fn drawing(size: Int, rounds: Int, misconduct: [(Round, Conduct)], seed: Int = 1) -> Text {
-  script = Script {
-    committee: Committee { size },
-    rounds,
-    misconduct: Map.of_pairs(misconduct),
-    seed,
-  }
-
-  drawing_of(script)
-}
-
 fn play(script: Script) -> (Cluster, Chronicle) {
   var chronicle = Chronicle {}
   cluster = simulation.run(script, (_, observation) => chronicle.record(observation))
   (cluster, chronicle)
 }
 
-fn drawing_of(script: Script) -> Text {
+fn drawing(arguments: Str) -> Text {
+  script = script_for(arguments)
   (cluster, chronicle) = play(script)
   draw(script, cluster, chronicle)
-}
-
-fn two_faced(rounds: [Round]) -> List<(Round, Conduct)> {
-  rounds.map(round => (round, Conduct.two_faced))
 }
 
 // Each block's mark and name, from top to bottom.
@@ -67,65 +53,65 @@ test "the picture shows a fork, its locks and commits, and where its requests we
     1 of 4 lied, which is fewer than a third. A quorum is 3.
     The honest replicas' committed chains agree.
     """
-  expect drawing(4, 6, [(2, :two_faced), (5, :silent)]) == expected
+  expect drawing("-r 6 --two-faced 2 --silent 5") == expected
 }
 
 test "the picture says who refused a block" {
-  expect drawing(4, 4, [(4, :stale)]).contains("refused by A B C\n")
+  expect drawing("-r 4 --stale 4").contains("refused by A B C\n")
 }
 
 test "the picture reports a conflict" {
-  drawn = drawing(6, 4, two_faced([1, 2, 3, 4]))
+  drawn = drawing("-n 6 -r 4 --two-faced 1-4")
   expect drawn.contains("4 of 6 lied, which is a third or more.")
   expect drawn.ends_with("CONFLICT: E and F have committed different chains.")
 }
 
 test "exactly a third isn't fewer than a third" {
-  expect drawing(6, 2, two_faced([1, 2])).contains("2 of 6 lied, which is a third or more.")
-  expect drawing(7, 2, two_faced([1, 2])).contains("2 of 7 lied, which is fewer than a third.")
+  expect drawing("-n 6 -r 2 --two-faced 1-2").contains("2 of 6 lied, which is a third or more.")
+  expect drawing("-n 7 -r 2 --two-faced 1-2").contains("2 of 7 lied, which is fewer than a third.")
 }
 
 test "a block is marked as certified with a quorum of votes, and not with one less" {
-  expect marks(drawing(4, 3, two_faced([3]))) == "■b0 ■b1 ●b2 ○b3 ●b3'"
+  expect marks(drawing("-r 3 --two-faced 3")) == "■b0 ■b1 ●b2 ○b3 ●b3'"
 }
 
 test "a block that only a liar has committed isn't marked as committed" {
-  drawn = drawing(4, 4, two_faced([1]))
+  drawn = drawing("-r 4 --two-faced 1")
   expect drawn.contains("A (liar)  b3    b2 ")
   expect marks(drawn) == "■b0 ✕b1 ■b1' ●b2 ●b3 ●b4"
 }
 
 test "a commit abandons a whole branch, even a certified one, and its requests move" {
-  drawn = drawing(4, 4, two_faced([1, 2, 3]))
+  drawn = drawing("-r 4 --two-faced 1-3")
   expect marks(drawn) == "■b0 ■b1 ✕b1' ✕b2 ●b2' ●b3 ✕b3' ●b4"
   expect drawn.contains("r1 moved to b1  r2 moved to b3\n")
 }
 
 test "a request that no live block has taken up is shown as waiting again" {
-  expect drawing(4, 3, two_faced([1, 2, 3]), seed: 5).contains("r3 waiting again\n")
+  expect drawing("-r 3 --two-faced 1-3 --seed 5").contains("r3 waiting again\n")
 }
 
 test "a replica counts requests as waiting while the highest certificate is on a ruled-out branch" {
-  drawn = drawing(6, 5, two_faced([1, 2, 3, 4]))
+  drawn = drawing("-n 6 -r 5 --two-faced 1-4")
 
   // F has committed b1', which rules out b4'. It has executed none of the five, and all five wait.
   expect drawn.contains("F         b2    b1'         6         0        5 ")
 }
 
 test "a round's labels come in order" {
-  drawn = drawing_of(script_for("--cut A,B:4 --withhold 4 --propose 4:b3'"))
+  drawn = drawing("--cut A,B:4 --withhold 4 --propose 4:b3'")
   expect drawn.contains(
     "D scripted (no certificate for b3') (liars withhold) (A B cut off) (stuck)"
   )
 }
 
 test "the remarks on rules that are off follow the others, and leave the liars out" {
-  script = script_for("-r 6 --silent 2 --silent 4 --stale 5 --without lock --without third")
-  expect drawing_of(script).contains("◀ commit C  ◁ lock C  lock ignored by B C D  too soon\n")
+  drawn = drawing("-r 6 --silent 2 --silent 4 --stale 5 --without lock --without third")
+  expect drawn.contains("◀ commit C  ◁ lock C  lock ignored by B C D  too soon\n")
 }
 
 test "the rules that are off are named in a fixed order" {
-  drawn = drawing_of(script_for("--without consecutive --without third --without lock"))
+  drawn = drawing("--without consecutive --without third --without lock")
   expect drawn.contains("\nRules switched off: lock, third, consecutive.\n")
 }
 

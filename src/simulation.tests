@@ -1,5 +1,4 @@
 import ./block { Block, BlockId, Certificate, Vote, genesis_certificate, genesis_id }
-import ./committee { Committee }
 import ./fixtures { Picks, attacks, four, requests, rule_subsets, script_for, set_leader }
 import ./message { Timeout }
 import ./names
@@ -27,7 +26,7 @@ fn cut(group: [ReplicaId], first: Round, last: Round) -> Cut {
 }
 
 test "with no faults, each certificate commits the block two rounds before it" {
-  outcome = play(Script { committee: four, rounds: 6, requests_per_round: 2 })
+  outcome = play(script_for("-r 6 --requests 2"))
 
   // Only round 7's leader has the last certificate.
   expect outcome.chain(2) == "b1 b2 b3 b4" and outcome.chain(each(0, 1, 3)) == "b1 b2 b3"
@@ -36,7 +35,7 @@ test "with no faults, each certificate commits the block two rounds before it" {
 }
 
 test "a replica that was cut off fetches what it missed" {
-  script = Script { committee: four, rounds: 9, cuts: [cut([3], 1, 9)] }
+  script = script_for("-r 9 --cut D:1-9")
   expect play(script).chain(3) == ""
   outcome = play(Script { ..script, rounds: 12 })
   expect outcome.chain(3) == "b1 b2 b3 b5 b6 b7 b9"
@@ -44,19 +43,19 @@ test "a replica that was cut off fetches what it missed" {
 }
 
 test "a cut that leaves no quorum heals in the end" {
-  outcome = play(Script { committee: four, rounds: 7, cuts: [cut([0, 1], 2, 2)] })
+  outcome = play(script_for("-r 7 --cut A,B:2"))
   expect outcome.seen.filter(seen => seen is :stuck(_)) == [:stuck(2)]
   expect outcome.chain(0) == "b1 b3 b4"
 }
 
 test "a run ends even if every message is lost" {
-  outcome = play(Script { committee: Committee { size: each(2..6) }, rounds: 5, loss: 100 })
+  outcome = play(script_for("-n {each(2..6)} -r 5 --loss 100"))
   expect outcome.chain(0) == ""
 }
 
 // How long each message takes that arrives, of 1,000 from one replica to another.
 fn delays(loss: Percent, late: Percent) -> List<Duration> {
-  script = Script { committee: four, rounds: 1, loss, late }
+  script = script_for("-r 1 --loss {loss} --late {late}")
   var simulation = Simulation { script, cluster: Cluster(four, []), rng: random.new(1) }
   for _ in 0..1000 { simulation.carry(0, 1, Frozen.of(Event.start)) }
   var taken = List<Duration>()
@@ -75,7 +74,7 @@ test "a message takes 6 to 10 ms, or up to 300 ms if it's late, unless it's lost
 
 test "a replica times out every 100 ms, and its round is stuck after a second" {
   var timeouts = List<Int>(), stuck = List<Int>()
-  _ = run(Script { committee: four, rounds: 1, loss: 100 }, (at, observation) => {
+  _ = run(script_for("-r 1 --loss 100"), (at, observation) => {
     if observation is :acted(0, :broadcast(:timeout(_))) { timeouts.push(at.ms()) }
     if observation is :stuck(_) { stuck.push(at.ms()) }
   })
@@ -85,23 +84,19 @@ test "a replica times out every 100 ms, and its round is stuck after a second" {
 }
 
 test "the seed decides the run" {
-  script = Script { committee: four, rounds: 8, loss: 20, late: 20 }
+  script = script_for("-r 8 --loss 20 --late 20")
   expect play(script).seen == play(script).seen
   expect play(script).seen != play(Script { ..script, seed: 2 }).seen
 }
 
-fn with_leaders(size: Int, rounds: Int, misconduct: [(Round, Conduct)]) -> Script {
-  Script { committee: Committee { size }, rounds, misconduct: Map.of_pairs(misconduct) }
-}
-
 test "a silent leader costs only its own round" {
-  outcome = play(with_leaders(4, 12, [(4, :silent), (8, :silent)]))
+  outcome = play(script_for("-r 12 --silent 4 --silent 8"))
   expect outcome.chain(1) == "b1 b2 b3 b5 b6 b7 b9"
 }
 
 test "a silent leader sends nothing until it leaves its round" {
   var round = 0, spoke_in = Set<Round>()
-  for seen in play(with_leaders(4, 4, [(2, :silent)])).seen {
+  for seen in play(script_for("-r 4 --silent 2")).seen {
     if seen is :acted(1, :report(:entered(entered))) { round = entered }
     if seen is :acted(1, :send(_, _) | :broadcast(_)) { spoke_in.add(round) }
   }
@@ -126,28 +121,28 @@ fn Outcome.broken_silences(self, script: Script) -> List<Observation> {
 }
 
 test "a liar that's silent in its round sends no votes for the next liar's blocks" {
-  script = with_leaders(7, 9, [(1, :two_faced), (8, :silent), (9, :two_faced)])
-  expect play(Script { ..script, seed: each(1..=5) }).broken_silences(script) == []
+  script = script_for("-n 7 -r 9 --two-faced 1 --silent 8 --two-faced 9 --seed {each(1..=5)}")
+  expect play(script).broken_silences(script) == []
 }
 
 test "nothing commits while every third leader is silent" {
-  outcome = play(with_leaders(4, 11, [(3, :silent), (6, :silent), (9, :silent)]))
+  outcome = play(script_for("-r 11 --silent 3 --silent 6 --silent 9"))
   expect outcome.chain(each(0..4)) == ""
 }
 
 test "one face wins, and the other's request is committed later" {
-  outcome = play(with_leaders(4, 8, [(4, :two_faced)]))
+  outcome = play(script_for("-r 8 --two-faced 4"))
   expect outcome.chain(1) == "b1 b2 b3 b4' b5"
   expect outcome.cluster.replicas[1].ledger.blocks[5].requests == requests([4, 5])
   expect outcome.seen.any(seen => seen is :acted(0, :report(:pruned(lost))) and "{lost.id}" == "b4")
 }
 
 test "neither face wins an even split" {
-  expect play(with_leaders(7, 6, [(2, :two_faced)])).chain(0) == "b1 b3"
+  expect play(script_for("-n 7 -r 6 --two-faced 2")).chain(0) == "b1 b3"
 }
 
 test "locks stop a stale leader" {
-  outcome = play(with_leaders(4, 8, [(4, :stale)]))
+  outcome = play(script_for("-r 8 --stale 4"))
   expect outcome.seen.has(
     :acted(each(0..3), :report(:refused(BlockId { round: 4, face: 1 }, :locked)))
   )
@@ -155,12 +150,12 @@ test "locks stop a stale leader" {
 }
 
 test "too many two-faced leaders can split the honest replicas" {
-  script = with_leaders(6, 4, [1, 2, 3, 4].map(round => (round, Conduct.two_faced)))
-  expect play(Script { ..script, seed: each(1..=10) }).cluster.conflict() == (4, 5)
+  script = script_for("-n 6 -r 4 --two-faced 1-4 --seed {each(1..=10)}")
+  expect play(script).cluster.conflict() == (4, 5)
 }
 
 test "the tree keeps growing even if everyone is two-faced" {
-  outcome = play(with_leaders(4, 4, [1, 2, 3, 4].map(round => (round, Conduct.two_faced))))
+  outcome = play(script_for("-r 4 --two-faced 1-4"))
   expect outcome.seen.any(seen => seen is :acted(3, :send(_, :proposal(_))))
 }
 
@@ -248,7 +243,7 @@ data Storm {
 }
 
 fn Storm.script(self, rounds: Int) -> Script {
-  var script = Script { ..with_leaders(@size, rounds, []), seed: @seed }
+  var script = script_for("-n {@size} -r {rounds} --seed {@seed}")
   for round in 1..=stormy_rounds {
     set_leader(edit script, round, @leaders[round - 1], @picks[round - 1])
     if 3 * script.liars().size >= @size { script.misconduct[round] = :honest }
@@ -383,7 +378,7 @@ test "under any leaders, a silent one sends nothing, and each vote is sent once 
   late: Percent,
   seed: Int,
 ) {
-  var script = Script { ..with_leaders(size, stormy_rounds, []), late, seed }
+  var script = script_for("-n {size} -r {stormy_rounds} --late {late} --seed {seed}")
   for at, conduct in leaders { set_leader(edit script, at + 1, conduct, picks[at]) }
   outcome = play(script)
   expect outcome.broken_silences(script) == []
@@ -415,7 +410,7 @@ test "requests keep committing while fewer than a third are faulty" (
   withheld: u32,
   seed: Int,
 ) {
-  var script = Script { ..with_leaders(size, 30, []), seed }
+  var script = script_for("-n {size} -r 30 --seed {seed}")
   culprits = faulty[..(size - 1) / 3].map(pick => Int(pick) % size)
   for round in 1..=30 {
     if (withheld >> round) & 1 == 1 { script.withheld.add(round) }
@@ -479,7 +474,7 @@ test "commits keep coming while a liar gets in just ahead of every proposal" (
   heckles: [Heckle; 3],
   seed: Int,
 ) {
-  script = Script { ..with_leaders(4, 19, [(4, :two_faced)]), seed }
+  script = script_for("-r 19 --two-faced 4 --seed {seed}")
   var simulation = Simulation.start(script), seen = List<Observation>()
   while simulation.timeline.next() is some(delivery) {
     if delivery.event is :message(_, :proposal(genuine)) {
@@ -592,7 +587,7 @@ fn Conspiracy.tell_certificates(edit self) {
 
 // Something has to be committed in each turn of the leaders, and the last three rounds are open.
 fn expect_progress(plot: Plot, size: Int, liars: [ReplicaId], seed: Int, restart: Restart? = none) {
-  script = Script { ..with_leaders(size, 40, []), seed, restart }
+  script = Script { ..script_for("-n {size} -r 40 --seed {seed}"), restart }
   outcome = play_plot(plot, script, liars)
   outcome.check_rules(script)
   for id in outcome.cluster.honest() { expect outcome.executed(id).size >= 40 - 3 - size }
