@@ -1,6 +1,5 @@
 import ./block { BlockId, genesis_certificate, genesis_id }
-import ./fixtures { four, requests }
-import ./message { Timeout }
+import ./fixtures { chain, four, requests, timeout_in }
 
 // Claims every signature. It verifies if enough of them are real.
 fn certificate_for(block: BlockId) -> Certificate {
@@ -21,9 +20,8 @@ fn Cluster.supply(edit self, id: ReplicaId, top: BlockId) {
 fn Cluster.show(edit self, round: Round, parent: BlockId, audience: [ReplicaId]) -> BlockId {
   block = @forge_block(round, certificate_for(parent), requests([round]))
   for voter in @liars() { @sign_as_liar(Vote { voter, block: block.id }) }
-  hurry = Timeout { round: round - 1, highest: genesis_certificate, last_vote: genesis_id }
   for id in audience {
-    for from in 0..4 { _ = @handle(id, :message(from, :timeout(hurry))) }
+    for from in 0..4 { _ = @handle(id, :message(from, timeout_in(round - 1))) }
     _ = @handle(id, :message(four.leader(round), :proposal(block)))
     @supply(id, parent)
   }
@@ -56,23 +54,19 @@ fn Cluster.grow(edit self, root: BlockId, rounds: [Round], audience: [ReplicaId]
   top
 }
 
-fn Cluster.chain(self, id: ReplicaId) -> Text {
-  @replicas[id].ledger.blocks[1..].map(block => block.id.text()).join(" ")
-}
-
 test "a fork after a shared start is a conflict, and lagging behind isn't" {
   var cluster = Cluster(four, [2, 3])
   (first, second) = each((0, 1), (1, 0))
   shared = cluster.grow(genesis_id, [1, 2], [0, 1])
   _ = cluster.grow(shared, [3, 4, 5, 6], [first])
   var rival = cluster.grow(shared, [3, 4, 5], [second])
-  expect cluster.chain(first) == "b1 b2 b3" and cluster.chain(second) == "b1 b2"
+  expect chain(cluster, first) == "b1 b2 b3" and chain(cluster, second) == "b1 b2"
   expect cluster.conflict() is none
 
   rival = cluster.grow(rival, [6], [second])
-  expect cluster.chain(second) == "b1 b2 b3'" and cluster.conflict() == (0, 1)
+  expect chain(cluster, second) == "b1 b2 b3'" and cluster.conflict() == (0, 1)
   _ = cluster.grow(rival, [7], [second])
-  expect cluster.chain(second) == "b1 b2 b3' b4'" and cluster.conflict() == (0, 1)
+  expect chain(cluster, second) == "b1 b2 b3' b4'" and cluster.conflict() == (0, 1)
 }
 
 type Few = Int where 0 <= it <= 3

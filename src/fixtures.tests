@@ -1,7 +1,12 @@
 // Helpers that build blocks and certificates for a committee of four, and scripts.
 import cli
-import ./block { Block, BlockId, Certificate, Request, Round, Vote, genesis }
+import ./block {
+  Block, BlockId, Certificate, ReplicaId, Request, Round, Vote, genesis, genesis_certificate,
+  genesis_id,
+}
+import ./cluster { Cluster }
 import ./committee { Committee }
+import ./message { Message, Timeout }
 import ./notary { Notary }
 import ./options { Options }
 import ./rules { Rule, Rules }
@@ -38,6 +43,16 @@ pub fn grow(edit notary: Notary, rounds: [Round]) -> List<Block> {
   }
 
   branch
+}
+
+// Gives up on a round, with no certificate or vote to pass on.
+pub fn timeout_in(round: Round) -> Message {
+  :timeout(Timeout { round, highest: genesis_certificate, last_vote: genesis_id })
+}
+
+// The blocks that a replica has committed after genesis, such as "b1 b2'".
+pub fn chain(cluster: Cluster, id: ReplicaId) -> Text {
+  cluster.replicas[id].ledger.blocks[1..].map(block => block.id.text()).join(" ")
 }
 
 // A test writes a fixed script as its command line, so that a reader can run it too.

@@ -1,5 +1,5 @@
 import ./block { Certificate, genesis, genesis_certificate }
-import ./fixtures { certify, extend, four, four_without, grow, requests, rule_subsets }
+import ./fixtures { certify, extend, four, four_without, grow, requests, rule_subsets, timeout_in }
 import ./rules { Rule }
 
 // Replica 0, which leads rounds 1, 5 and 9, with the test playing the other three.
@@ -195,8 +195,7 @@ test "votes that are repeated in timeouts make a certificate" {
 
 test "a replica joins two timeouts at once, but not one, and only its timer repeats that" {
   var bench = Bench()
-  timeout =
-    Message.timeout(Timeout { round: 1, highest: genesis_certificate, last_vote: genesis_id })
+  timeout = timeout_in(1)
   expect bench.handle(:message(1, timeout)) == []
   expect bench.handle(:message(2, timeout)) == [:broadcast(timeout)]
   expect bench.handle(:message(2, timeout)) == []
@@ -396,10 +395,6 @@ test "a restart doesn't open the lock" {
   for from in 1..4 { _ = bench.handle(:message(from, timeout_in(3))) }
   stale = extend(edit bench.notary, genesis, 4)
   expect bench.offer(stale) == [:report(:refused(stale.id, :locked))]
-}
-
-fn timeout_in(round: Round) -> Message {
-  :timeout(Timeout { round, highest: genesis_certificate, last_vote: genesis_id })
 }
 
 test "a leader that restarts doesn't propose again, and its timer still counts" {

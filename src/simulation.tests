@@ -1,5 +1,7 @@
-import ./block { Block, BlockId, Certificate, Vote, genesis_certificate, genesis_id }
-import ./fixtures { Picks, attacks, four, requests, rule_subsets, script_for, set_leader }
+import ./block { Block, BlockId, Certificate, Vote, genesis_id }
+import ./fixtures {
+  Picks, attacks, chain, four, requests, rule_subsets, script_for, set_leader, timeout_in,
+}
 import ./message { Timeout }
 import ./names
 import ./rules { Rules }
@@ -11,10 +13,6 @@ fn play(script: Script) -> Outcome {
   var seen = List<Observation>()
   cluster = run(script, (_, observation) => seen.push(observation))
   Outcome { cluster, seen }
-}
-
-fn Outcome.chain(self, id: ReplicaId) -> Text {
-  @cluster.replicas[id].ledger.blocks[1..].map(block => "{block.id}").join(" ")
 }
 
 fn Outcome.executed(self, id: ReplicaId) -> List<Request> {
@@ -29,28 +27,29 @@ test "with no faults, each certificate commits the block two rounds before it" {
   outcome = play(script_for("-r 6 --requests 2"))
 
   // Only round 7's leader has the last certificate.
-  expect outcome.chain(2) == "b1 b2 b3 b4" and outcome.chain(each(0, 1, 3)) == "b1 b2 b3"
+  expect chain(outcome.cluster, 2) == "b1 b2 b3 b4"
+    and chain(outcome.cluster, each(0, 1, 3)) == "b1 b2 b3"
   expect outcome.executed(0) == requests([1, 2, 3, 4, 5, 6])
   expect not outcome.seen.any(seen => seen is :acted(_, :broadcast(:timeout(_))))
 }
 
 test "a replica that was cut off fetches what it missed" {
   script = script_for("-r 9 --cut D:1-9")
-  expect play(script).chain(3) == ""
+  expect chain(play(script).cluster, 3) == ""
   outcome = play(Script { ..script, rounds: 12 })
-  expect outcome.chain(3) == "b1 b2 b3 b5 b6 b7 b9"
+  expect chain(outcome.cluster, 3) == "b1 b2 b3 b5 b6 b7 b9"
   expect outcome.seen.any(seen => seen is :acted(3, :report(:fetched(_))))
 }
 
 test "a cut that leaves no quorum heals in the end" {
   outcome = play(script_for("-r 7 --cut A,B:2"))
   expect outcome.seen.filter(seen => seen is :stuck(_)) == [:stuck(2)]
-  expect outcome.chain(0) == "b1 b3 b4"
+  expect chain(outcome.cluster, 0) == "b1 b3 b4"
 }
 
 test "a run ends even if every message is lost" {
   outcome = play(script_for("-n {each(2..6)} -r 5 --loss 100"))
-  expect outcome.chain(0) == ""
+  expect chain(outcome.cluster, 0) == ""
 }
 
 // How long each message takes that arrives, of 1,000 from one replica to another.
@@ -91,7 +90,7 @@ test "the seed decides the run" {
 
 test "a silent leader costs only its own round" {
   outcome = play(script_for("-r 12 --silent 4 --silent 8"))
-  expect outcome.chain(1) == "b1 b2 b3 b5 b6 b7 b9"
+  expect chain(outcome.cluster, 1) == "b1 b2 b3 b5 b6 b7 b9"
 }
 
 test "a silent leader sends nothing until it leaves its round" {
@@ -127,18 +126,18 @@ test "a liar that's silent in its round sends no votes for the next liar's block
 
 test "nothing commits while every third leader is silent" {
   outcome = play(script_for("-r 11 --silent 3 --silent 6 --silent 9"))
-  expect outcome.chain(each(0..4)) == ""
+  expect chain(outcome.cluster, each(0..4)) == ""
 }
 
 test "one face wins, and the other's request is committed later" {
   outcome = play(script_for("-r 8 --two-faced 4"))
-  expect outcome.chain(1) == "b1 b2 b3 b4' b5"
+  expect chain(outcome.cluster, 1) == "b1 b2 b3 b4' b5"
   expect outcome.cluster.replicas[1].ledger.blocks[5].requests == requests([4, 5])
   expect outcome.seen.any(seen => seen is :acted(0, :report(:pruned(lost))) and "{lost.id}" == "b4")
 }
 
 test "neither face wins an even split" {
-  expect play(script_for("-n 7 -r 6 --two-faced 2")).chain(0) == "b1 b3"
+  expect chain(play(script_for("-n 7 -r 6 --two-faced 2")).cluster, 0) == "b1 b3"
 }
 
 test "locks stop a stale leader" {
@@ -146,7 +145,7 @@ test "locks stop a stale leader" {
   expect outcome.seen.has(
     :acted(each(0..3), :report(:refused(BlockId { round: 4, face: 1 }, :locked)))
   )
-  expect outcome.chain(1) == "b1 b2 b3 b5"
+  expect chain(outcome.cluster, 1) == "b1 b2 b3 b5"
 }
 
 test "too many two-faced leaders can split the honest replicas" {
@@ -207,7 +206,7 @@ test "a liar signs a withheld vote, but not even its timeouts in a stuck round g
 
 test "withheld votes make a certificate that only a lying leader has" {
   outcome = play(script_for("-r 8 --propose 4:b3:B,C --withhold D --propose 8:b4':A"))
-  expect outcome.chain(0) == "b1 b2 b3 b5"
+  expect chain(outcome.cluster, 0) == "b1 b2 b3 b5"
   expect outcome.shown(8) == ["b8':b4':A", "b8':b4':D"]
 }
 
@@ -431,8 +430,8 @@ test "requests keep committing while fewer than a third are faulty" (
 
 test "a replica that a scripted leader leaves out catches up in the next round" {
   script = script_for("-r 8 --silent 4 --propose 8:b7:A,C")
-  expect play(script).chain(1) == "b1"
-  expect play(Script { ..script, rounds: 9 }).chain(1) == "b1 b2 b3 b5 b6 b7"
+  expect chain(play(script).cluster, 1) == "b1"
+  expect chain(play(Script { ..script, rounds: 9 }).cluster, 1) == "b1 b2 b3 b5 b6 b7"
 }
 
 // What a liar might send to get in the way of a genuine proposal, beyond what a script can ask for.
@@ -515,8 +514,10 @@ data Conspiracy { plot: Plot, simulation: Simulation, untold: List<BlockId> = []
 fn play_plot(plot: Plot, script: Script, liars: [ReplicaId]) -> Outcome {
   simulation = Simulation { ..Simulation.start(script), cluster: Cluster(script.committee, liars) }
   var conspiracy = Conspiracy { plot, simulation }, seen = List<Observation>()
-  hurry = Timeout { round: Int.max_value(), highest: genesis_certificate, last_vote: genesis_id }
-  for liar in liars { conspiracy.whisper(liar, plot.hurried, :timeout(hurry)) }
+  for liar in liars {
+    conspiracy.whisper(liar, plot.hurried, timeout_in(Int.max_value()))
+  }
+
   while conspiracy.simulation.timeline.next() is some(delivery) {
     if liars.has(delivery.to) {
       conspiracy.play_liar(delivery.to, delivery.event.value)
@@ -708,7 +709,7 @@ test "a replica that restarts between two faces votes for only the first" {
 test "a restart costs no round, even if every quorum needs that replica" {
   script = script_for("-r 16 {each("-n 2", "-n 3", "--two-faced D --withhold 1-16")}")
   restart = Restart { replica: each(0..2), round: each(1..=12) }
-  expect play(Script { ..script, restart }).chain(0) == play(script).chain(0)
+  expect chain(play(Script { ..script, restart }).cluster, 0) == chain(play(script).cluster, 0)
 }
 
 test "commits keep coming after a restart, whatever one liar in four plots" (
