@@ -1,4 +1,5 @@
-// Helpers that build blocks and certificates for a committee of four, and scripts.
+// Helpers that build blocks and certificates for a committee of four, and fixed scripts.
+// Generated scripts come from storm.tests.
 import cli
 import ./block {
   Block, BlockId, Certificate, ReplicaId, Request, Round, Vote, genesis, genesis_certificate,
@@ -10,7 +11,7 @@ import ./message { Message, Timeout }
 import ./notary { Notary }
 import ./options { Options }
 import ./rules { Rule, Rules }
-import ./script { Conduct, Proposal, Script }
+import ./script { Script }
 
 pub const four = Committee { size: 4 }
 
@@ -66,35 +67,3 @@ pub const attacks: List<Text> = [
   "-r 5 --withhold 2 --cut C:3-5 --propose 4:b0",
   "-r 9 --propose 4:b2:B,C --withhold 4-6 --cut C:7-9 --propose 8:b4'",
 ]
-
-// Generated choices for a round: a scripted leader's one or two blocks, and whether the liars
-// withhold their votes. An audience has a bit for each replica.
-pub data Pick { parent: u8, audience: u16 }
-pub data Picks { first: Pick, second: Pick?, withholds: Bool }
-
-// Most parents are recent, so that they often have a certificate.
-fn Pick.proposal(self, round: Round, size: Int) -> Proposal {
-  earlier = max(round - [1, 1, 2, 2, 3, 4, round][@parent % 7], 0)
-  face = if earlier == 0 { 0 } else { [0, 0, 1, 1, 2][@parent % 5] }
-  ids = Committee { size }.ids().filter(id => (@audience >> id) & 1 == 1)
-  Proposal {
-    round,
-    parent: BlockId { round: earlier, face },
-    audience: if ids.is_empty() { none } else { ids },
-  }
-}
-
-pub fn Picks.proposals(self, round: Round, size: Int) -> List<Proposal> {
-  var proposals: List<Proposal> = [@first.proposal(round, size)]
-  if @second is some(pick) { proposals.push(pick.proposal(round, size)) }
-  proposals
-}
-
-pub fn set_leader(edit script: Script, round: Round, conduct: Conduct, picks: Picks) {
-  script.misconduct[round] = conduct
-  if conduct == :scripted {
-    script.proposals[round] = picks.proposals(round, script.committee.size)
-  }
-
-  if picks.withholds { script.withheld.add(round) }
-}

@@ -1,8 +1,9 @@
 import server/scenarios { run_command }
-import ./fixtures { Picks, attacks, script_for }
+import ./fixtures { attacks, script_for }
 import ./names
 import ./rules { Rule }
-import ./script { Conduct }
+import ./script { Script }
+import ./storm { Seats, Storm, on_mild_network }
 
 fn with_tool(scene: fn()) { scenarios.run(main, autostart: false, scene) }
 
@@ -124,8 +125,6 @@ test "a mistake in the options is explained, and exits with 2" with scenarios {
   )
 }
 
-type Seats = Int where 1 <= it <= 7
-
 test "a cut is refused unless it parts someone, and its label names its side once each" (
   size: Seats,
   first: u8,
@@ -146,29 +145,28 @@ test "a cut is refused unless it parts someone, and its label names its side onc
   })
 }
 
-test "any script can be run and drawn, however many lie" (
-  size: Seats,
-  leaders: [Conduct; 10],
-  picks: [Picks; 10],
-  dropped: [Rule?; 3],
-  trouble: u8,
-  seed: Int,
-) with scenarios {
-  var arguments = "-n {size} -r 10 --loss {trouble % 16} --late {trouble / 16} --seed={seed}"
-  for at, conduct in leaders {
+// Spells a script that has no cuts or restart. The options refuse --withhold if nobody lies.
+fn command_line(script: Script) -> Text {
+  var line = "-n {script.committee.size} -r {script.rounds} --seed={script.seed}"
+  line.add(" --loss {script.loss} --late {script.late}")
+  for round, conduct in script.misconduct {
     match conduct {
       :honest => {}
-      :scripted => for proposal in picks[at].proposals(at + 1, size) {
-        arguments.add(" --propose {proposal}")
-      }
-      else => arguments.add(" --{conduct.label} {at + 1}")
-    }
-
-    if picks[at].withholds and leaders.any(leader => leader.is_lie) {
-      arguments.add(" --withhold {at + 1}")
+      :scripted => for proposal in script.proposals[round] { line.add(" --propose {proposal}") }
+      else => line.add(" --{conduct.label} {round}")
     }
   }
 
+  if not script.liars().is_empty() {
+    for round in script.withheld { line.add(" --withhold {round}") }
+  }
+
+  line
+}
+
+test "any script can be run and drawn, however many lie" (storm: Storm, dropped: [Rule?; 3])
+    with scenarios {
+  arguments = command_line(on_mild_network(storm.script(10)))
   switches = dropped.filter_map(rule => " --without {try rule}").join("")
   with_tool(
     () => for extra in ["", switches[..]] {

@@ -1,8 +1,8 @@
 import ./committee { Committee }
-import ./fixtures { Picks, four_without, rule_subsets, script_for, set_leader }
+import ./fixtures { rule_subsets, script_for }
 import ./rules { Rules }
-import ./script { Conduct, Restart }
 import ./simulation
+import ./storm { RestartPick, Storm, on_mild_network }
 
 // A finished run, and its picture.
 data Drawn { cluster: Cluster, chronicle: Chronicle, text: Text }
@@ -118,6 +118,16 @@ test "the rules that are off are named in a fixed order" {
   expect drawn.text.contains("\nRules switched off: lock, third, consecutive.\n")
 }
 
+// The rest compare the picture with slow models, however many lie and whatever is switched off.
+
+fn under_each_rule_set(storm: Storm, restart: RestartPick?) -> List<Script> {
+  var script = on_mild_network(storm.script())
+  if restart is some(pick) { script = pick.added_to(script, script.liars()) }
+  rule_subsets.map(dropped => {
+    Script { ..script, committee: Committee { ..script.committee, rules: Rules.without(dropped) } }
+  })
+}
+
 // Whether the block, or a descendant, is the first of three certified ones in consecutive rounds.
 fn has_three_chain(id: BlockId, blocks: [Block], certified: [BlockId]) -> Bool {
   for second in blocks {
@@ -135,55 +145,28 @@ fn has_three_chain(id: BlockId, blocks: [Block], certified: [BlockId]) -> Bool {
 }
 
 test "a commit is marked too soon just when no three in a row decide it" (
-  leaders: [Conduct?; 12],
-  picks: [Picks; 12],
-  trouble: u8,
+  storm: Storm,
+  restart: RestartPick?,
 ) {
-  for dropped in rule_subsets {
-    var script = Script { committee: four_without(dropped), rounds: 12, late: trouble % 32 }
-    for at, conduct in leaders {
-      set_leader(edit script, at + 1, conduct else :honest, picks[at])
-    }
-
+  for script in under_each_rule_set(storm, restart) {
     drawn = Drawn(script)
     blocks = drawn.chronicle.proposals.values()
-    certified = drawn.chronicle.proposals.keys().filter(id => vote_count(id, drawn.cluster) >= 3)
+    certified = drawn.chronicle.proposals.keys().filter(id => {
+      votes = script.committee.ids().count(voter => drawn.cluster.notary.is_signed(voter, id))
+      3 * votes > 2 * script.committee.size
+    })
+
     rows = drawn.rows()
     expect rows[0].block == genesis and not rows[0].line.contains("too soon")
     for block in blocks {
       row = rows.first_where(found => found.block == block) else panic("every block is drawn")
       is_early = row.mark == "■" and not has_three_chain(block.id, blocks, certified)
       expect row.line.ends_with("too soon") == is_early
-      if is_early { expect dropped.has(:third) or dropped.has(:consecutive) }
+      if is_early {
+        expect not (script.committee.rules.third and script.committee.rules.consecutive)
+      }
     }
   }
-}
-
-type Seats = Int where 2 <= it <= 7
-
-// A script in which any number may lie, on a network that may be bad.
-data Brawl {
-  size: Seats,
-  leaders: [Conduct?; 12],
-  picks: [Picks; 12],
-  restart: (u8, u8)?,
-  loss: u8,
-  late: u8,
-  seed: Int,
-}
-
-fn Brawl.script(self, dropped: [Rule]) -> Script {
-  committee = Committee { size: @size, rules: Rules.without(dropped) }
-  var script = Script { committee, rounds: 12, loss: @loss % 24, late: @late % 101, seed: @seed }
-  for at, conduct in @leaders {
-    set_leader(edit script, at + 1, conduct else :honest, @picks[at])
-  }
-
-  if @restart is some((who, when)) and not script.liars().has(Int(who) % @size) {
-    script.restart = Restart { replica: Int(who) % @size, round: 1 + when % 12 }
-  }
-
-  script
 }
 
 // A block and all of its ancestors.
@@ -194,10 +177,11 @@ fn lineage(id: BlockId, chronicle: Chronicle) -> List<BlockId> {
 }
 
 test "the stalled are the honest replicas whose highest certificate forks from their commit" (
-  brawl: Brawl,
+  storm: Storm,
+  restart: RestartPick?,
 ) {
-  for dropped in rule_subsets {
-    Drawn { cluster, chronicle, text } = Drawn(brawl.script(dropped))
+  for script in under_each_rule_set(storm, restart) {
+    Drawn { cluster, chronicle, text } = Drawn(script)
     stalled = cluster.honest().filter(id => {
       top = cluster.replicas[id].tally.highest.block
       tip = cluster.replicas[id].ledger.tip()
@@ -222,9 +206,12 @@ fn whereabouts(request: Request, rows: [Row]) -> Text {
   "waiting again"
 }
 
-test "an abandoned request has moved to the block that got furthest with it" (brawl: Brawl) {
-  for dropped in rule_subsets {
-    drawn = Drawn(brawl.script(dropped))
+test "an abandoned request has moved to the block that got furthest with it" (
+  storm: Storm,
+  restart: RestartPick?,
+) {
+  for script in under_each_rule_set(storm, restart) {
+    drawn = Drawn(script)
     rows = drawn.rows()
     expect rows.size == 1 + drawn.chronicle.proposals.size
     for row in rows.filter(row => row.mark == "✕") {

@@ -1,11 +1,10 @@
 import ./block { Block, BlockId, Certificate, Vote, genesis_id }
-import ./fixtures {
-  Picks, attacks, chain, four, requests, rule_subsets, script_for, set_leader, timeout_in,
-}
+import ./fixtures { attacks, chain, four, requests, rule_subsets, script_for, timeout_in }
 import ./message { Timeout }
 import ./names
 import ./rules { Rules }
-import ./script { Conduct, Cut, Span }
+import ./script { Conduct }
+import ./storm { Picks, RestartPick, Seats, Storm, set_leader, stormy_rounds, with_few_liars }
 
 data Outcome { cluster: Cluster, seen: List<Observation> }
 
@@ -17,10 +16,6 @@ fn play(script: Script) -> Outcome {
 
 fn Outcome.executed(self, id: ReplicaId) -> List<Request> {
   @cluster.replicas[id].pool.executed.keys()
-}
-
-fn cut(group: [ReplicaId], first: Round, last: Round) -> Cut {
-  Cut { group, rounds: Span { first, last } }
 }
 
 test "with no faults, each certificate commits the block two rounds before it" {
@@ -229,33 +224,6 @@ test "a run ends even if its last fetches take seconds" {
   expect run_ended - rounds_ended > patience * 2
 }
 
-type Seats = Int where 1 <= it <= 10
-const stormy_rounds = 12
-
-// A script in which anything may go wrong, except that fewer than a third lie.
-data Storm {
-  size: Seats,
-  leaders: [Conduct; stormy_rounds],
-  picks: [Picks; stormy_rounds],
-  sides: [u16?; stormy_rounds],
-  seed: Int,
-}
-
-fn Storm.script(self, rounds: Int) -> Script {
-  var script = script_for("-n {@size} -r {rounds} --seed {@seed}")
-  for round in 1..=stormy_rounds {
-    set_leader(edit script, round, @leaders[round - 1], @picks[round - 1])
-    if 3 * script.liars().size >= @size { script.misconduct[round] = :honest }
-    if @sides[round - 1] is some(bits) {
-      script.cuts.push(
-        cut(script.committee.ids().filter(id => (bits >> id) & 1 == 1), round, round)
-      )
-    }
-  }
-
-  script
-}
-
 // Checks the rules on what was sent and committed, without the replicas' own bookkeeping.
 fn Outcome.check_rules(self, script: Script) {
   expect not @has_fork()
@@ -294,8 +262,8 @@ fn Outcome.check_each_replica(self, script: Script) {
   }
 }
 
-test "the rules hold in any storm, on any network" (storm: Storm, loss: Percent, late: Percent) {
-  script = Script { ..storm.script(16), loss, late }
+test "the rules hold in any storm, on any network" (storm: Storm) {
+  script = with_few_liars(storm.script(16))
   play(script).check_rules(script)
 }
 
@@ -319,11 +287,9 @@ fn Simulation.probe(edit self) -> List<(ReplicaId, Duration)> {
 
 test "after the last round, nothing gets stuck and its faults hold, however late a message is" (
   storm: Storm,
-  loss: Percent,
-  late: Percent,
   delay_ms: u16,
 ) {
-  script = Script { ..storm.script(stormy_rounds), loss, late }
+  script = storm.script()
   var simulation = Simulation.start(script), seen = List<Observation>()
   simulation.finish(edit seen)
   simulation.timeline.schedule(Duration.from_ms(delay_ms), 0, Frozen.of(Event.start))
@@ -355,8 +321,9 @@ fn check_under_any_rules(take script: Script) {
   }
 }
 
-test "whatever is switched off, a storm breaks no other rule" (storm: Storm, late: Percent) {
-  check_under_any_rules(Script { ..storm.script(16), late })
+test "whatever is switched off, a storm breaks no other rule" (storm: Storm) {
+  // With no loss, more blocks are certified for the weaker rules to commit.
+  check_under_any_rules(Script { ..with_few_liars(storm.script(16)), loss: 0 })
 }
 
 test "whatever is switched off, a run goes on after an attack, and breaks no other rule" {
@@ -364,21 +331,18 @@ test "whatever is switched off, a run goes on after an attack, and breaks no oth
 }
 
 test "soon after a storm, everyone has committed all of its requests" (storm: Storm) {
-  script = storm.script(stormy_rounds + 6)
+  // Loss and lateness would outlast the storm.
+  script = Script { ..with_few_liars(storm.script(stormy_rounds + 6)), loss: 0, late: 0 }
   outcome = play(script)
   outcome.check_rules(script)
   for id in outcome.cluster.honest() { expect outcome.executed(id).size >= stormy_rounds }
 }
 
 test "under any leaders, a silent one sends nothing, and each vote is sent once unless it's withheld" (
-  size: Seats,
-  leaders: [Conduct; stormy_rounds],
-  picks: [Picks; stormy_rounds],
-  late: Percent,
-  seed: Int,
+  storm: Storm,
 ) {
-  var script = script_for("-n {size} -r {stormy_rounds} --late {late} --seed {seed}")
-  for at, conduct in leaders { set_leader(edit script, at + 1, conduct, picks[at]) }
+  // When every message arrives, most leaders get to propose.
+  script = Script { ..storm.script(), cuts: [], loss: 0 }
   outcome = play(script)
   expect outcome.broken_silences(script) == []
 
@@ -389,9 +353,9 @@ test "under any leaders, a silent one sends nothing, and each vote is sent once 
 
   for seen in outcome.seen {
     :acted(_, :send(_, :proposal(block)) | :broadcast(:proposal(block))) = seen else continue
-    for voter in 0..size {
+    for voter in script.committee.ids() {
       times = sent.get(Vote { voter, block: block.id }) else 0
-      is_withheld = outcome.cluster.is_liar[voter] and picks[block.round() - 1].withholds
+      is_withheld = outcome.cluster.is_liar[voter] and script.withheld.has(block.round())
       expect times == Int(outcome.cluster.notary.is_signed(voter, block.id) and not is_withheld)
     }
   }
@@ -587,8 +551,15 @@ fn Conspiracy.tell_certificates(edit self) {
 }
 
 // Something has to be committed in each turn of the leaders, and the last three rounds are open.
-fn expect_progress(plot: Plot, size: Int, liars: [ReplicaId], seed: Int, restart: Restart? = none) {
-  script = Script { ..script_for("-n {size} -r 40 --seed {seed}"), restart }
+fn expect_progress(
+  plot: Plot,
+  size: Int,
+  liars: [ReplicaId],
+  seed: Int,
+  restart: RestartPick? = none,
+) {
+  var script = script_for("-n {size} -r 40 --seed {seed}")
+  if restart is some(pick) { script = pick.added_to(script, liars) }
   outcome = play_plot(plot, script, liars)
   outcome.check_rules(script)
   for id in outcome.cluster.honest() { expect outcome.executed(id).size >= 40 - 3 - size }
@@ -640,13 +611,6 @@ test "commits keep coming, whatever fewer than a third plot, and however they ti
   }
 }
 
-// Picks an honest replica and a stormy round. The options refuse to restart a lone replica.
-fn with_restart(script: Script, who: u8, when: u8) -> Script {
-  honest = Cluster(script.committee, script.liars()).honest()
-  restart = Restart { replica: honest[Int(who) % honest.size], round: 1 + when % stormy_rounds }
-  Script { ..script, restart: if script.committee.size > 1 { restart } else { none } }
-}
-
 // It restarts once if it votes in that round, and it never commits, locks or enters anything twice.
 fn Outcome.check_restart(self, script: Script) {
   restart = script.restart else return
@@ -669,14 +633,9 @@ fn Outcome.check_restart(self, script: Script) {
   expect committed == @cluster.replicas[restart.replica].ledger.blocks[1..]
 }
 
-test "a restart in any storm, on any network, breaks no rule" (
-  storm: Storm,
-  who: u8,
-  when: u8,
-  loss: Percent,
-  late: Percent,
-) {
-  script = with_restart(Script { ..storm.script(16), loss, late }, who, when)
+test "a restart in any storm, on any network, breaks no rule" (storm: Storm, restart: RestartPick) {
+  stormy = with_few_liars(storm.script(16))
+  script = restart.added_to(stormy, stormy.liars())
   outcome = play(script)
   outcome.check_rules(script)
   outcome.check_restart(script)
@@ -684,10 +643,10 @@ test "a restart in any storm, on any network, breaks no rule" (
 
 test "soon after a storm with a restart, everyone has committed all of its requests" (
   storm: Storm,
-  who: u8,
-  when: u8,
+  restart: RestartPick,
 ) {
-  script = with_restart(storm.script(stormy_rounds + 6), who, when)
+  stormy = Script { ..with_few_liars(storm.script(stormy_rounds + 6)), loss: 0, late: 0 }
+  script = restart.added_to(stormy, stormy.liars())
   outcome = play(script)
   outcome.check_rules(script)
   outcome.check_restart(script)
@@ -696,7 +655,9 @@ test "soon after a storm with a restart, everyone has committed all of its reque
 
 test "no restart lets an attack through the full rules, or breaks another rule without them" {
   attack = Script { ..script_for(each(attacks)), rounds: stormy_rounds }
-  check_under_any_rules(with_restart(attack, u8(each(0..3)), u8(each(0..9))))
+  honest = four.ids().filter(id => not attack.liars().has(id))
+  restart = Restart { replica: honest[each(0..3)], round: each(1..=9) }
+  check_under_any_rules(Script { ..attack, restart })
 }
 
 test "a replica that restarts between two faces votes for only the first" {
@@ -715,12 +676,10 @@ test "a restart costs no round, even if every quorum needs that replica" {
 test "commits keep coming after a restart, whatever one liar in four plots" (
   audiences: [Audience; 4],
   skipped: u8,
-  who: u8,
-  when: u8,
+  restart: RestartPick,
   seed: Int,
 ) {
   [hurried, helped, shown, told] = audiences
-  restart = Restart { replica: who % 3, round: 1 + when % stormy_rounds }
   expect_progress(
     Plot { hurried, helped, shown, told, skipped: skipped % 3 },
     4,
