@@ -228,6 +228,7 @@ test "a run ends even if its last fetches take seconds" {
 fn Outcome.check_rules(self, script: Script) {
   expect not @has_fork()
   @check_each_replica(script)
+  @check_restart(script)
 }
 
 fn Outcome.has_fork(self) -> Bool {
@@ -262,9 +263,36 @@ fn Outcome.check_each_replica(self, script: Script) {
   }
 }
 
-test "the rules hold in any storm, on any network" (storm: Storm) {
-  script = with_few_liars(storm.script(16))
-  play(script).check_rules(script)
+// It restarts once if it votes in that round, and it never commits, locks or enters anything twice.
+fn Outcome.check_restart(self, script: Script) {
+  restart = script.restart else return
+  var restarts = 0, has_voted = false, committed = List<Block>(), lock = 0, round = 0
+  for seen in @seen {
+    :acted(actor, action) = seen else continue
+    if action is :report(:restarted(during)) {
+      expect has_voted and restart == Restart { replica: actor, round: during }
+      restarts += 1
+    }
+
+    if actor != restart.replica { continue }
+    if action is :send(_, :vote(block)) and block.round == restart.round { has_voted = true }
+    if action is :report(:committed(block)) { committed.push(block) }
+    if action is :report(:locked(block)) { expect replace(edit lock, block.round) < block.round }
+    if action is :report(:entered(next)) { expect replace(edit round, next) < next }
+  }
+
+  expect restarts == Int(has_voted)
+  expect committed == @cluster.replicas[restart.replica].ledger.blocks[1..]
+}
+
+test "the rules hold in any storm, on any network, with or without a restart" (
+  storm: Storm,
+  restart: RestartPick,
+) {
+  stormy = with_few_liars(storm.script(16))
+  for script in [stormy, restart.added_to(stormy, stormy.liars())] {
+    play(script).check_rules(script)
+  }
 }
 
 fn Simulation.finish(edit self, edit seen: List<Observation>) {
@@ -330,12 +358,17 @@ test "whatever is switched off, a run goes on after an attack, and breaks no oth
   check_under_any_rules(Script { ..script_for(each(attacks)), rounds: 20, seed: each(1..=5) })
 }
 
-test "soon after a storm, everyone has committed all of its requests" (storm: Storm) {
+test "soon after a storm, everyone has committed all of its requests, with or without a restart" (
+  storm: Storm,
+  restart: RestartPick,
+) {
   // Loss and lateness would outlast the storm.
-  script = Script { ..with_few_liars(storm.script(stormy_rounds + 6)), loss: 0, late: 0 }
-  outcome = play(script)
-  outcome.check_rules(script)
-  for id in outcome.cluster.honest() { expect outcome.executed(id).size >= stormy_rounds }
+  stormy = Script { ..with_few_liars(storm.script(stormy_rounds + 6)), loss: 0, late: 0 }
+  for script in [stormy, restart.added_to(stormy, stormy.liars())] {
+    outcome = play(script)
+    outcome.check_rules(script)
+    for id in outcome.cluster.honest() { expect outcome.executed(id).size >= stormy_rounds }
+  }
 }
 
 test "under any leaders, a silent one sends nothing, and each vote is sent once unless it's withheld" (
@@ -587,11 +620,12 @@ test "commits keep coming, whichever replicas one liar in four tells what" {
   expect_progress(plot, 4, [3], 1)
 }
 
-test "commits keep coming, whatever fewer than a third plot, and however they time it" (
+test "commits keep coming, whatever fewer than a third plot and when, with or without a restart" (
   partner: u8?,
   audiences: [Audience; 4],
   skipped: u8,
   delays_ms: [u8; 2],
+  restart: RestartPick,
   seed: Int,
 ) {
   plot = Plot {
@@ -604,53 +638,10 @@ test "commits keep coming, whatever fewer than a third plot, and however they ti
     tell_delay: Duration.from_ms(delays_ms[1]),
   }
 
-  if partner is some(pick) {
-    expect_progress(plot, 7, [Int(pick % 6), 6], seed)
-  } else {
-    expect_progress(plot, 4, [3], seed)
-  }
-}
-
-// It restarts once if it votes in that round, and it never commits, locks or enters anything twice.
-fn Outcome.check_restart(self, script: Script) {
-  restart = script.restart else return
-  var restarts = 0, has_voted = false, committed = List<Block>(), lock = 0, round = 0
-  for seen in @seen {
-    :acted(actor, action) = seen else continue
-    if action is :report(:restarted(during)) {
-      expect has_voted and restart == Restart { replica: actor, round: during }
-      restarts += 1
-    }
-
-    if actor != restart.replica { continue }
-    if action is :send(_, :vote(block)) and block.round == restart.round { has_voted = true }
-    if action is :report(:committed(block)) { committed.push(block) }
-    if action is :report(:locked(block)) { expect replace(edit lock, block.round) < block.round }
-    if action is :report(:entered(next)) { expect replace(edit round, next) < next }
-  }
-
-  expect restarts == Int(has_voted)
-  expect committed == @cluster.replicas[restart.replica].ledger.blocks[1..]
-}
-
-test "a restart in any storm, on any network, breaks no rule" (storm: Storm, restart: RestartPick) {
-  stormy = with_few_liars(storm.script(16))
-  script = restart.added_to(stormy, stormy.liars())
-  outcome = play(script)
-  outcome.check_rules(script)
-  outcome.check_restart(script)
-}
-
-test "soon after a storm with a restart, everyone has committed all of its requests" (
-  storm: Storm,
-  restart: RestartPick,
-) {
-  stormy = Script { ..with_few_liars(storm.script(stormy_rounds + 6)), loss: 0, late: 0 }
-  script = restart.added_to(stormy, stormy.liars())
-  outcome = play(script)
-  outcome.check_rules(script)
-  outcome.check_restart(script)
-  for id in outcome.cluster.honest() { expect outcome.executed(id).size >= stormy_rounds }
+  size = if partner is none { 4 } else { 7 }
+  liars: List<ReplicaId> = if partner is some(pick) { [Int(pick % 6), 6] } else { [3] }
+  expect_progress(plot, size, liars, seed)
+  expect_progress(plot, size, liars, seed, restart)
 }
 
 test "no restart lets an attack through the full rules, or breaks another rule without them" {
@@ -671,20 +662,4 @@ test "a restart costs no round, even if every quorum needs that replica" {
   script = script_for("-r 16 {each("-n 2", "-n 3", "--two-faced D --withhold 1-16")}")
   restart = Restart { replica: each(0..2), round: each(1..=12) }
   expect chain(play(Script { ..script, restart }).cluster, 0) == chain(play(script).cluster, 0)
-}
-
-test "commits keep coming after a restart, whatever one liar in four plots" (
-  audiences: [Audience; 4],
-  skipped: u8,
-  restart: RestartPick,
-  seed: Int,
-) {
-  [hurried, helped, shown, told] = audiences
-  expect_progress(
-    Plot { hurried, helped, shown, told, skipped: skipped % 3 },
-    4,
-    [3],
-    seed,
-    restart,
-  )
 }
