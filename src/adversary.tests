@@ -1,5 +1,7 @@
 // What the scripted liars send. heckle.tests and conspiracy.tests lie in ways that no script can.
+import server/scenarios
 import ./fixtures { chain, requests, script_for }
+import ./main { expect_run }
 import ./names
 import ./outcome { Outcome, play }
 import ./storm { Storm }
@@ -35,6 +37,64 @@ test "locks stop a stale leader" {
   expect chain(outcome.cluster, 1) == "b1 b2 b3 b5"
 }
 
+test "a leader that's two-faced in every turn delays requests, and loses none" with scenarios {
+  drawn = """
+    round  leader       tree    votes  requests
+                        ■ b0
+        1  A            ■ b1        4  r1
+        2  B            ■ b2        4  r2
+        3  C            ■ b3        4  r3
+        4  D two-faced  ├─✕ b4      2  r4        r4 moved to b5
+                        ■ b4'       3
+        5  A            ■ b5        4  r4 r5
+        6  B            ■ b6        4  r6        ◀ commit A C
+        7  C            ■ b7        4  r7        ◀ commit B  ◁ lock A C
+        8  D two-faced  ├─○ b8      2  r8
+                        ● b8'       3            ◁ lock B
+        9  A            ● b9        4  r8 r9
+
+    ■ committed   ● certified   ○ proposed   ✕ abandoned
+
+    replica   lock  commit  round  executed  waiting  fetched  pruned
+    A         b7    b6          9         6        2        2       1
+    B         b8'   b7         10         7        0        0       0
+    C         b7    b6          9         6        2        0       0
+    D (liar)  b7    b6          9         6        2        0       1
+
+    1 of 4 lied, which is fewer than a third. A quorum is 3.
+    The honest replicas' committed chains agree.
+    """
+  expect_run("-r 9 --two-faced D", 0, drawn)
+}
+
+test "the locks refuse a stale leader's block" with scenarios {
+  drawn = """
+    round  leader   tree     votes  requests
+                    ■ b0
+        1  A        ■ b1         4  r1
+                    ├─╮
+        2  B        ■ │ b2       4  r2
+        3  C        ■ │ b3       4  r3
+        4  D stale  │ ✕ b4'      1            refused by A B C
+        5  A        ■ b5         4  r4 r5     ◀ commit B C
+        6  B        ■ b6         4  r6        ◀ commit A  ◁ lock B C
+        7  C        ● b7         4  r7        ◁ lock A
+        8  D        ● b8         4  r8
+
+    ■ committed   ● certified   ○ proposed   ✕ abandoned
+
+    replica   lock  commit  round  executed  waiting  fetched  pruned
+    A         b7    b6          9         6        0        0       1
+    B         b6    b5          8         5        1        0       1
+    C         b6    b5          8         5        1        0       1
+    D (liar)  b6    b5          8         5        1        0       1
+
+    1 of 4 lied, which is fewer than a third. A quorum is 3.
+    The honest replicas' committed chains agree.
+    """
+  expect_run("-r 8 --stale 4", 0, drawn)
+}
+
 // Scripted leaders.
 
 // Each block of a round that a liar sent, with its parent and its recipient.
@@ -60,6 +120,41 @@ test "a scripted leader proposes nothing if a parent is uncertified, unsent or n
       is [:acted(3, :report(:no_certificate(8, named)))]
     and named.text() == parent
   expect not outcome.cluster.notary.is_signed(3, BlockId { round: 8, face: 1 })
+}
+
+test "a scripted leader makes several blocks, or none if a parent has no certificate"
+    with scenarios {
+  drawn = """
+    round  leader                                tree       votes  requests
+                                                 ■ b0
+        1  A                                     ■ b1           4  r1
+        2  B                                     ■ b2           4  r2
+                                                 ├─╮
+        3  C                                     ■ │ b3         4  r3
+        4  D scripted                            ├─┼─✕ b4'      2
+                                                 │ ✕ b4''       2
+        5  A                                     ■ b5           4  r4 r5     ◀ commit A B C
+        6  B                                     ● b6           4  r6        ◁ lock A C
+        7  C                                     ● b7           4  r7        ◁ lock B
+        8  D scripted (no certificate for b4'')  │
+        9  A                                     ● b9           4  r8 r9
+
+    ■ committed   ● certified   ○ proposed   ✕ abandoned
+
+    replica   lock  commit  round  executed  waiting  fetched  pruned
+    A         b6    b5          9         5        2        0       1
+    B         b7    b5         10         5        0        0       1
+    C         b6    b5          9         5        2        0       0
+    D (liar)  b6    b5          9         5        2        0       2
+
+    1 of 4 lied, which is fewer than a third. A quorum is 3.
+    The honest replicas' committed chains agree.
+    """
+  expect_run(
+    "-r 9 --propose 4:b3:A --propose 4:b2:B --propose 8:b7:A --propose 8:b4'':B,C",
+    0,
+    drawn,
+  )
 }
 
 // Withheld votes.

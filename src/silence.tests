@@ -1,6 +1,8 @@
 // What a silent leader sends, and what its silence costs.
+import server/scenarios
 import ./block { Round }
 import ./fixtures { chain, script_for }
+import ./main { expect_run }
 import ./outcome { Outcome, play }
 import ./script { Script }
 import ./simulation { Observation }
@@ -14,6 +16,31 @@ test "a silent leader costs only its own round" {
 test "nothing commits while every third leader is silent" {
   outcome = play(script_for("-r 11 --silent 3 --silent 6 --silent 9"))
   expect chain(outcome.cluster, each(0..4)) == ""
+}
+
+test "a silent leader's round gets stuck where a quorum needs everyone" with scenarios {
+  drawn = """
+    round  leader            tree  votes  requests
+                             ■ b0
+        1  A                 ■ b1      3  r1
+        2  B                 ■ b2      3  r2
+        3  C silent (stuck)  │
+        4  A                 ■ b4      3  r3 r4     ◀ commit A C
+        5  B                 ■ b5      3  r5        ◀ commit B  ◁ lock A C
+        6  C                 ● b6      3  r6        ◁ lock B
+        7  A                 ● b7      3  r7
+
+    ■ committed   ● certified   ○ proposed   ✕ abandoned
+
+    replica  lock  commit  round  executed  waiting  fetched  pruned
+    A        b5    b4          7         4        1        0       0
+    B        b6    b5          8         5        0        0       0
+    C        b5    b4          7         4        1        0       0
+
+    0 of 3 lied, which is fewer than a third. A quorum is 3.
+    The honest replicas' committed chains agree.
+    """
+  expect_run("-n 3 -r 7 --silent 3", 0, drawn)
 }
 
 test "a silent leader sends nothing until it leaves its round" {

@@ -1,5 +1,7 @@
 // The network and its clock: delays, losses, stuck rounds, and how a run ends.
+import server/scenarios
 import ./fixtures { chain, four, script_for }
+import ./main { expect_run }
 import ./names
 import ./outcome { Outcome, play }
 import ./storm { Storm }
@@ -97,6 +99,32 @@ test "a cut that leaves no quorum heals in the end" {
   outcome = play(script_for("-r 7 --cut A,B:2"))
   expect outcome.seen.filter(seen => seen is :stuck(_)) == [:stuck(2)]
   expect chain(outcome.cluster, 0) == "b1 b3 b4"
+}
+
+test "an even split is stuck until the network lets everything through" with scenarios {
+  drawn = """
+    round  leader                   tree    votes  requests
+                                    ■ b0
+        1  A                        ■ b1        4  r1
+        2  B (A B cut off) (stuck)  ├─✕ b2      2  r2        r2 moved to b3
+        3  C                        ■ b3        4  r2 r3
+        4  D                        ■ b4        4  r4        ◀ commit A B C
+        5  A                        ■ b5        4  r5        ◀ commit D  ◁ lock A B C
+        6  B                        ● b6        4  r6        ◁ lock D
+        7  C                        ● b7        4  r7
+
+    ■ committed   ● certified   ○ proposed   ✕ abandoned
+
+    replica  lock  commit  round  executed  waiting  fetched  pruned
+    A        b5    b4          7         4        1        0       1
+    B        b5    b4          7         4        1        0       1
+    C        b5    b4          7         4        1        0       0
+    D        b6    b5          8         5        0        0       0
+
+    0 of 4 lied, which is fewer than a third. A quorum is 3.
+    The honest replicas' committed chains agree.
+    """
+  expect_run("-r 7 --cut A,B:2", 0, drawn)
 }
 
 test "a run ends even if every message is lost" {
