@@ -5,7 +5,7 @@ import ./adversary { Adversary, Deed }
 import ./block { ReplicaId, Request, Round }
 import ./cluster { Cluster }
 import ./message { Action, Event, Message }
-import ./script { Percent, Restart, Script }
+import ./script { Percent, Script }
 import ./timeline { Delivery, Timeline }
 
 const min_delay_ms = 6
@@ -14,7 +14,7 @@ const max_late_delay_ms = 300
 const round_timeout = 100ms
 
 // Faults are scripted by round, so one that kept its round from ending would last forever. After
-// this long, every message gets through until the next round begins.
+// this long the round is stuck, and every message gets through until the next one begins.
 const patience = 1s
 
 pub type Observation =
@@ -29,7 +29,7 @@ type Simulation {
   timeline: Timeline = Timeline(),
   round: Round = 0,  // The furthest that any replica has got.
   round_began: Duration = 0s,
-  is_healed: Bool = false,
+  is_stuck: Bool = false,
   rounds_supplied: Round = 0,
   requests_sent: Int = 0,
 }
@@ -50,44 +50,58 @@ fn Simulation.start(script: Script) -> Simulation {
 }
 
 fn Simulation.deliver(edit self, delivery: Delivery, observe: fn(Duration, Observation)) {
-  // After the last round, timers stop and the messages that are left drain away. That has no time
-  // limit, since a scattered branch is fetched a block at a time, and no round is left to be stuck.
-  is_draining = @round > @script.rounds
-  if is_draining and delivery.event is :timer(_) { return }
-
-  now = @timeline.now
-  if not is_draining and now - @round_began > patience {
-    if now - @round_began > patience * 2 { panic("a round ends once every message gets through") }
-    if not @is_healed {
-      @is_healed = true
-      observe(now, :stuck(@round))
-    }
-  }
+  if @is_draining() and delivery.event is :timer(_) { return }
+  @notice_if_stuck(observe)
 
   actor = delivery.to
-  var is_restart_due = false
-  for action in @cluster.handle(actor, delivery.event.value) {
-    if @is_suppressed(actor, action) { continue }
-    if action is :send(_, :vote(block)) {
-      is_restart_due = @script.restart == Restart { replica: actor, round: block.round }
-    }
+  actions = @cluster.handle(actor, delivery.event.value)
+  restarts = @is_restart_due(actor, actions)
+  @act(actor, actions, observe)
 
+  // A restart skips the timeline, where another event of the same moment could get in first.
+  if restarts { @act(actor, @cluster.handle(actor, :restart), observe) }
+}
+
+// After the last round, timers stop and the messages that are left drain away.
+fn Simulation.is_draining(self) -> Bool { @round > @script.rounds }
+
+// Draining has no time limit, since a scattered branch is fetched a block at a time.
+fn Simulation.notice_if_stuck(edit self, observe: fn(Duration, Observation)) {
+  lasted = @timeline.now - @round_began
+  if @is_draining() or lasted <= patience { return }
+  if lasted > patience * 2 { panic("a round ends once every message gets through") }
+  if @is_stuck { return }
+  @is_stuck = true
+  observe(@timeline.now, :stuck(@round))
+}
+
+// The replica is honest and votes once in a round, so this is true at most once in a run.
+fn Simulation.is_restart_due(self, actor: ReplicaId, actions: [Action]) -> Bool {
+  restart = @script.restart else return false
+  actor == restart.replica
+    and actions.any(action => action is :send(_, :vote(block)) and block.round == restart.round)
+}
+
+// Carries out what a replica asked for, as far as the script lets it.
+fn Simulation.act(
+  edit self,
+  actor: ReplicaId,
+  take actions: List<Action>,
+  observe: fn(Duration, Observation),
+) {
+  for action in take actions {
+    if @is_suppressed(actor, action) { continue }
     for deed in @adversary.rewrite(Deed { actor, action }, @script, edit @cluster) {
-      observe(now, :acted(deed.actor, deed.action))
+      observe(@timeline.now, :acted(deed.actor, deed.action))
       @perform(deed.actor, deed.action)
     }
-  }
-
-  // This skips the timeline, where another event of the same moment could get in first.
-  if is_restart_due {
-    for action in @cluster.handle(actor, :restart) { observe(now, :acted(actor, action)) }
   }
 }
 
 fn Simulation.is_suppressed(self, actor: ReplicaId, action: Action) -> Bool {
   match action {
     :broadcast(:proposal(block)) => block.round() > @script.rounds
-    :broadcast(_) | :send(_, _) => @is_silent(actor) and not @is_healed
+    :broadcast(_) | :send(_, _) => @is_silent(actor) and not @is_stuck
     :set_timer(_) | :report(_) => false
   }
 }
@@ -115,7 +129,7 @@ fn Simulation.send(edit self, from: ReplicaId, recipients: [ReplicaId], message:
 
 fn Simulation.carry(edit self, from: ReplicaId, to: ReplicaId, event: Frozen<Event>) {
   var slowest_ms = max_delay_ms
-  if from != to and not @is_healed {
+  if from != to and not @is_stuck {
     // A cut in the last round stays while the run drains, so that the drawing shows its effect.
     is_cut = @script.separates(from, to, min(@round, @script.rounds))
     if is_cut or @happens(@script.loss) { return }
@@ -128,7 +142,7 @@ fn Simulation.carry(edit self, from: ReplicaId, to: ReplicaId, event: Frozen<Eve
 fn Simulation.happens(edit self, chance: Percent) -> Bool { @rng.below(100) < chance }
 
 fn Simulation.begin(edit self, round: Round) {
-  (@round, @round_began, @is_healed) = (round, @timeline.now, false)
+  (@round, @round_began, @is_stuck) = (round, @timeline.now, false)
 }
 
 // Once a round has a proposal or a timeout, clients send every replica the next round's requests.
