@@ -1,7 +1,7 @@
 // The scripted liars, who all work together. Each runs the honest rules, and the adversary
 // rewrites its proposals and its votes. The adversary hears every vote, but can only sign for the
 // liars.
-import ./block { Block, BlockId, Certificate, ReplicaId, Round, Vote, genesis_id }
+import ./block { Block, BlockId, Certificate, ReplicaId, Vote, genesis_id }
 import ./cluster { Cluster }
 import ./message { Action, Timeout }
 import ./script { Script }
@@ -19,22 +19,26 @@ pub fn Adversary.new() -> Adversary { Adversary {} }
 // One replica's action.
 pub data Deed { actor: ReplicaId, action: Action }
 
-// What's really done in place of what the honest rules asked for.
-pub fn Adversary.rewrite(
-  edit self,
-  take deed: Deed,
-  script: Script,
-  edit cluster: Cluster,
-) -> List<Deed> {
-  match deed.action {
-    :broadcast(:proposal(block)) => match script.conduct(block.round()) {
-      :honest => [deed]
-      :silent => []
-      :two_faced => @show_two_faces(deed.actor, block, script, edit cluster)
-      :stale => @propose_stale(deed.actor, block, script, edit cluster)
-      :scripted => @propose_scripted(deed.actor, block.round(), script, edit cluster)
-    }
+// A liar's turn to lead.
+pub data Turn {
+  leader: ReplicaId,
+  real: read Block,            // What the honest rules would have it propose.
+  endorsers: List<ReplicaId>,  // The liars who will vote for whatever it proposes.
+}
 
+// What a lying leader and its endorsers send, in place of its real proposal.
+pub fn Adversary.lie(edit self, turn: Turn, script: Script, edit cluster: Cluster) -> List<Deed> {
+  match script.conduct(turn.real.round()) {
+    :two_faced => @show_two_faces(turn, script, edit cluster)
+    :stale => @propose_stale(turn, script, edit cluster)
+    :scripted => @propose_scripted(turn, script, edit cluster)
+    :honest | :silent => panic("the script has a lie for this round")
+  }
+}
+
+// Keeps a replica's answers and timeouts in line with what the liars have endorsed and withheld.
+pub fn Adversary.rewrite(self, take deed: Deed, script: Script, cluster: Cluster) -> List<Deed> {
+  match deed.action {
     // The liars voted for their own blocks when they made them, whatever the honest rules say.
     :send(_, :vote(block)) | :report(:refused(block, _)) | :report(:ignored(block))
       if @endorsements.has(Vote { voter: deed.actor, block }) => []
@@ -56,11 +60,11 @@ fn withholds(voter: ReplicaId, block: BlockId, script: Script, cluster: Cluster)
 // leader before got both of its faces certified, this one extends both.
 fn Adversary.show_two_faces(
   edit self,
-  leader: ReplicaId,
-  real: Block,
+  turn: Turn,
   script: Script,
   edit cluster: Cluster,
 ) -> List<Deed> {
+  Turn { leader, real, endorsers } = turn
   var certificate = real.certificate, is_real_in_front = true
   if @last_faces is some(faces) and faces.front.round == real.parent().round {
     rival = if real.parent() == faces.front { faces.back } else { faces.front }
@@ -79,18 +83,18 @@ fn Adversary.show_two_faces(
   half = honest.size / 2
   show(leader, front, honest[..half] + [leader])
     + show(leader, back, honest[half..] + cluster.liars())
-    + @endorse(front.id, script, edit cluster)
-    + @endorse(back.id, script, edit cluster)
+    + @endorse(front.id, endorsers, script, edit cluster)
+    + @endorse(back.id, endorsers, script, edit cluster)
 }
 
 // Proposes an empty block that would throw away the last two certified ones.
 fn Adversary.propose_stale(
   edit self,
-  leader: ReplicaId,
-  real: Block,
+  turn: Turn,
   script: Script,
   edit cluster: Cluster,
 ) -> List<Deed> {
+  Turn { leader, real, endorsers } = turn
   var certificate = real.certificate
   for _ in 0..2 {
     skipped = cluster.replicas[leader].block(certificate.block)
@@ -99,17 +103,19 @@ fn Adversary.propose_stale(
   }
 
   stale = cluster.forge_block(real.round(), certificate, [])
-  show(leader, stale, cluster.notary.committee.ids()) + @endorse(stale.id, script, edit cluster)
+  show(leader, stale, cluster.notary.committee.ids())
+    + @endorse(stale.id, endorsers, script, edit cluster)
 }
 
 // Proposes all of the script's blocks for a round, or none if any parent lacks a certificate.
 fn Adversary.propose_scripted(
   edit self,
-  leader: ReplicaId,
-  round: Round,
+  turn: Turn,
   script: Script,
   edit cluster: Cluster,
 ) -> List<Deed> {
+  Turn { leader, real, endorsers } = turn
+  round = real.round()
   proposals = script.proposals[round]
   var certificates = List<Certificate>()
   for proposal in proposals {
@@ -123,7 +129,8 @@ fn Adversary.propose_scripted(
   for at, proposal in proposals {
     block = cluster.forge_block(round, certificates[at], [])
     audience = Set.of((proposal.audience else script.committee.ids()) + [leader])
-    deeds += show(leader, block, audience.keys()) + @endorse(block.id, script, edit cluster)
+    deeds += show(leader, block, audience.keys())
+      + @endorse(block.id, endorsers, script, edit cluster)
   }
 
   deeds
@@ -133,15 +140,15 @@ fn show(leader: ReplicaId, block: Block, audience: [ReplicaId]) -> List<Deed> {
   audience.map(to => Deed { actor: leader, action: :send(to, :proposal(block)) })
 }
 
-// Has every liar vote for a block, whatever else it has voted for, unless it's being silent.
+// Has these liars vote for a block, whatever else they have voted for.
 fn Adversary.endorse(
   edit self,
   block: BlockId,
+  liars: [ReplicaId],
   script: Script,
   edit cluster: Cluster,
 ) -> List<Deed> {
   collector = cluster.notary.committee.leader(block.round + 1)
-  liars = cluster.liars().filter(id => not script.silences(id, cluster.replicas[id].round()))
   for voter in liars {
     vote = Vote { voter, block }
     cluster.sign_as_liar(vote)

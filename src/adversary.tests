@@ -1,5 +1,6 @@
 // What the scripted liars send. heckle.tests and conspiracy.tests lie in ways that no script can.
 import server/scenarios
+import ./block { Round }
 import ./fixtures { chain, requests, script_for }
 import ./main { expect_run }
 import ./names

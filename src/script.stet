@@ -106,11 +106,6 @@ pub fn Script.separates(self, a: ReplicaId, b: ReplicaId, round: Round) -> Bool 
 
 pub fn Script.conduct(self, round: Round) -> Conduct { @misconduct.get(round) else :honest }
 
-// Whether a replica sends nothing while it's in this round.
-pub fn Script.silences(self, replica: ReplicaId, round: Round) -> Bool {
-  @conduct(round) == :silent and @committee.leader(round) == replica
-}
-
 spec fn Script.has_lie(self, round: Round, liar: ReplicaId) -> Bool {
   @conduct(round).is_lie and (round - 1) % @committee.size == liar
 }

@@ -1,7 +1,7 @@
 // Runs a script: it carries the replicas' messages over a simulated network, rings their timers
 // and plays the clients.
 import random
-import ./adversary { Adversary, Deed }
+import ./adversary { Adversary, Deed, Turn }
 import ./block { ReplicaId, Request, Round }
 import ./cluster { Cluster }
 import ./message { Action, Event, Message }
@@ -90,24 +90,34 @@ fn Simulation.act(
   observe: fn(Duration, Observation),
 ) {
   for action in take actions {
-    if @is_suppressed(actor, action) { continue }
-    for deed in @adversary.rewrite(Deed { actor, action }, @script, edit @cluster) {
+    for deed in @apply_script(Deed { actor, action }) {
       observe(@timeline.now, :acted(deed.actor, deed.action))
       @perform(deed.actor, deed.action)
     }
   }
 }
 
-fn Simulation.is_suppressed(self, actor: ReplicaId, action: Action) -> Bool {
-  match action {
-    :broadcast(:proposal(block)) => block.round() > @script.rounds
-    :broadcast(_) | :send(_, _) => @is_silent(actor) and not @is_stuck
-    :set_timer(_) | :report(_) => false
+// What's really done in place of what the honest rules asked for.
+//
+// Silence is enforced only here. A silent leader proposes nothing, and doesn't endorse another
+// liar's block. Its other messages get out only in a stuck round, which may need them to end.
+fn Simulation.apply_script(edit self, take deed: Deed) -> List<Deed> {
+  match deed.action {
+    :broadcast(:proposal(block)) if block.round() > @script.rounds => []
+    :broadcast(:proposal(_)) if @is_silent(deed.actor) => []
+    :broadcast(_) | :send(_, _) if @is_silent(deed.actor) and not @is_stuck => []
+    :broadcast(:proposal(real)) if @script.conduct(real.round()).is_lie => {
+      endorsers = @cluster.liars().filter(id => not @is_silent(id))
+      @adversary.lie(Turn { leader: deed.actor, real, endorsers }, @script, edit @cluster)
+    }
+    else => @adversary.rewrite(deed, @script, @cluster)
   }
 }
 
+// A leader is silent for as long as it's in its silent round.
 fn Simulation.is_silent(self, replica: ReplicaId) -> Bool {
-  @script.silences(replica, @cluster.replicas[replica].round())
+  round = @cluster.replicas[replica].round()
+  @script.conduct(round) == :silent and @script.committee.leader(round) == replica
 }
 
 fn Simulation.perform(edit self, actor: ReplicaId, action: Action) {
