@@ -40,7 +40,7 @@ pub fn Adversary.lie(edit self, turn: Turn, script: Script, edit cluster: Cluste
 pub fn Adversary.rewrite(self, take deed: Deed, script: Script, cluster: Cluster) -> List<Deed> {
   match deed.action {
     // The liars voted for their own blocks when they made them, whatever the honest rules say.
-    :send(_, :vote(block)) | :report(:refused(block, _)) | :report(:ignored(block))
+    :send(_, :vote(block)) | :report(:refused(block, _))
       if @endorsements.has(Vote { voter: deed.actor, block }) => []
 
     :send(_, :vote(block)) if withholds(deed.actor, block, script, cluster) => []

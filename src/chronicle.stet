@@ -5,7 +5,7 @@ import ./simulation { Observation }
 pub data Chronicle {
   proposals: Map<BlockId, Block> = Map(),
   refusers: Map<BlockId, List<ReplicaId>> = Map(),
-  lock_ignorers: Map<BlockId, List<ReplicaId>> = Map(),
+  voters_against_lock: Map<BlockId, List<ReplicaId>> = Map(),
   fetched: Map<ReplicaId, Int> = Map(),
   pruned: Map<ReplicaId, Int> = Map(),
   uncertified_parents: Map<Round, BlockId> = Map(),
@@ -18,9 +18,8 @@ pub fn Chronicle.record(edit self, observation: Observation) {
     :stuck(round) => @stuck_rounds.add(round)
     :acted(actor, action) => match action {
       :broadcast(:proposal(block)) | :send(_, :proposal(block)) => @proposals[block.id] = block
-      :report(:refused(id, _)) | :report(:ignored(id)) =>
-        @refusers.get_or_insert(id, []).push(actor)
-      :report(:voted_against_lock(id)) => @lock_ignorers.get_or_insert(id, []).push(actor)
+      :report(:refused(id, _)) => @refusers.get_or_insert(id, []).push(actor)
+      :report(:voted_against_lock(id)) => @voters_against_lock.get_or_insert(id, []).push(actor)
       :report(:fetched(_)) => @fetched.increment(actor)
       :report(:pruned(_)) => @pruned.increment(actor)
       :report(:restarted(round)) => @restarted[round] = actor

@@ -31,7 +31,6 @@ pub type Action =
 pub type Report =
   | entered(Round)
   | refused(block: BlockId, refusal: Refusal)
-  | ignored(BlockId)  // A proposal on a branch that a commit has ruled out.
   | voted_against_lock(BlockId)
   | fetched(BlockId)
   | locked(BlockId)

@@ -37,7 +37,6 @@ fn reporting(report: Report) -> Text? {
   match report {
     :entered(round) => "enters round {round}"
     :refused(block, refusal) => "refuses {block}: {refusal.reason}"
-    :ignored(block) => "refuses {block}: a commit has ruled out that branch"
     :fetched(block) => "stores {block}"
     :locked(block) => "locks {block}"
     :committed(block) => "commits {with_requests(block)}"

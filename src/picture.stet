@@ -98,7 +98,8 @@ fn Picture.remarks(self, block: Block) -> Text {
     }
   }
 
-  ignorers = (@chronicle.lock_ignorers.get(block.id) else []).filter(id => not @cluster.is_liar[id])
+  against_lock = @chronicle.voters_against_lock.get(block.id) else []
+  ignorers = against_lock.filter(id => not @cluster.is_liar[id])
   if not ignorers.is_empty() { remarks.push("lock ignored by {names.replicas(ignorers)}") }
   if @findings.is_too_soon(block.id) { remarks.push("too soon") }
   remarks.join("  ")

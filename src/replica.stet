@@ -338,7 +338,7 @@ fn Replica.vote(edit self, edit notary: Notary, edit out: List<Action>) {
   block = @proposals.get(round) else return
   match @tree.ancestry(block.parent()) {
     :missing(id) => return @fetch(id, edit out)
-    :abandoned => out.push(:report(:ignored(block.id)))
+    :abandoned => out.push(:report(:refused(block.id, :ruled_out)))
     :rooted(_) => {
       parent = @block(block.parent()) else panic("a rooted block is in the tree or the ledger")
       cast_vote(edit @voter, block, parent, edit notary, edit out)

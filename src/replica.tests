@@ -333,7 +333,7 @@ test "a request still waits if a branch that a commit has ruled out is certified
 
   rival = grow(edit bench.notary, [6, 7])
   _ = bench.offer(rival[0])
-  expect bench.offer(rival[1]).has(:report(:ignored(rival[1].id)))
+  expect bench.offer(rival[1]).has(:report(:refused(rival[1].id, :ruled_out)))
   expect not bench.notary.is_signed(0, rival[1].id)
   expect bench.replica.waiting() == requests([3, 6])
 }
@@ -345,7 +345,7 @@ test "without locks, a replica leaves its locked branch, but not its committed o
   expect bench.replica.voter.lock == branch[1].id and bench.replica.ledger.tip() == branch[0].id
 
   below_commit = extend(edit bench.notary, genesis, 4)
-  expect bench.offer(below_commit) == [:report(:ignored(below_commit.id))]
+  expect bench.offer(below_commit) == [:report(:refused(below_commit.id, :ruled_out))]
   below_lock = extend(edit bench.notary, branch[0], 4)
   expect bench.offer(below_lock)
     == [:report(:voted_against_lock(below_lock.id)), :send(0, :vote(below_lock.id))]

@@ -10,10 +10,12 @@ pub type Voter {
   // A lock only ever moves to a later round.
   claim every method { @lock == old @lock or @lock.round > (old @lock).round }
 
+// A voter knows nothing of commits, so its replica finds `ruled_out` without asking it.
 pub table Refusal | reason: Str {
   malformed       | "it isn't well formed"
   already_voted   | "it has already voted in that round"
   locked          | "the certificate is no newer than its lock"
+  ruled_out       | "a commit has ruled out that branch"
 }
 
 pub fn Voter.new(id: ReplicaId) -> Voter { Voter { id } }
