@@ -1,7 +1,7 @@
 // The scripted liars, who all work together. Each runs the honest rules, and the adversary
 // rewrites its proposals and its votes. The adversary hears every vote, but can only sign for the
 // liars.
-import ./block { Block, BlockId, Certificate, ReplicaId, Vote, genesis_id }
+import ./block { Block, BlockId, Certificate, ReplicaId, Round, Vote, genesis_id }
 import ./cluster { Cluster }
 import ./message { Action, Timeout }
 import ./script { Script }
@@ -25,6 +25,9 @@ pub data Turn {
   real: read Block,            // What the honest rules would have it propose.
   endorsers: List<ReplicaId>,  // The liars who will vote for whatever it proposes.
 }
+
+// Why a scripted leader proposed nothing.
+pub data NoCertificate { round: Round, parent: BlockId }
 
 // What a lying leader and its endorsers send, in place of its real proposal.
 pub fn Adversary.lie(edit self, turn: Turn, script: Script, edit cluster: Cluster) -> List<Deed> {
@@ -120,7 +123,7 @@ fn Adversary.propose_scripted(
   var certificates = List<Certificate>()
   for proposal in proposals {
     certificate = overheard_certificate(proposal.parent, cluster)
-      else return [Deed { actor: leader, action: :report(:no_certificate(round, proposal.parent)) }]
+      else fail NoCertificate { round, parent: proposal.parent }
 
     certificates.push(certificate)
   }

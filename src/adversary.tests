@@ -1,6 +1,5 @@
 // What the scripted liars send. heckle.tests and conspiracy.tests lie in ways that no script can.
 import server/scenarios
-import ./block { Round }
 import ./fixtures { chain, requests, script_for }
 import ./main { expect_run }
 import ./names
@@ -117,9 +116,9 @@ test "a scripted leader proposes nothing if a parent is uncertified, unsent or n
   line = "--propose 4:b3:A --propose 8:b7 --propose 8:{parent} --propose 8:b1'"
   outcome = play(script_for(line))
   expect outcome.shown(8) == []
-  expect outcome.seen.filter(seen => seen is :acted(_, :report(:no_certificate(_, _))))
-      is [:acted(3, :report(:no_certificate(8, named)))]
-    and named.text() == parent
+  expect outcome.seen.filter(seen => seen is :no_certificate(_)) is [:no_certificate(lack)]
+    and lack.round == 8
+    and lack.parent.text() == parent
   expect not outcome.cluster.notary.is_signed(3, BlockId { round: 8, face: 1 })
 }
 

@@ -16,6 +16,7 @@ pub data Chronicle {
 pub fn Chronicle.record(edit self, observation: Observation) {
   match observation {
     :stuck(round) => @stuck_rounds.add(round)
+    :no_certificate(lack) => @uncertified_parents[lack.round] = lack.parent
     :acted(actor, action) => match action {
       :broadcast(:proposal(block)) | :send(_, :proposal(block)) => @proposals[block.id] = block
       :report(:refused(id, _)) => @refusers.get_or_insert(id, []).push(actor)
@@ -23,7 +24,6 @@ pub fn Chronicle.record(edit self, observation: Observation) {
       :report(:fetched(_)) => @fetched.increment(actor)
       :report(:pruned(_)) => @pruned.increment(actor)
       :report(:restarted(round)) => @restarted[round] = actor
-      :report(:no_certificate(round, parent)) => @uncertified_parents[round] = parent
       else => {}
     }
   }

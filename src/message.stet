@@ -37,4 +37,3 @@ pub type Report =
   | committed(Block)
   | pruned(Block)
   | restarted(Round)
-  | no_certificate(round: Round, parent: BlockId)  // Why a scripted leader proposed nothing.

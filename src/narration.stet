@@ -8,6 +8,7 @@ pub fn line(at: Duration, observation: Observation) -> Text? {
   sentence = match observation {
     :acted(actor, action) => "{names.replica(actor)} {try doing(action)}"
     :stuck(round) => "round {round} is stuck, so every message gets through until it ends"
+    :no_certificate(_) => return none  // The picture shows this.
   }
 
   "{at.ms()}".pad_start(6) + " ms  {sentence}"
@@ -42,7 +43,7 @@ fn reporting(report: Report) -> Text? {
     :committed(block) => "commits {with_requests(block)}"
     :pruned(block) => "prunes {with_requests(block)}"
     :restarted(_) => "restarts"
-    :voted_against_lock(_) | :no_certificate(_, _) => none  // The picture shows these.
+    :voted_against_lock(_) => none  // The picture shows this.
   }
 }
 

@@ -1,7 +1,7 @@
 // Runs a script: it carries the replicas' messages over a simulated network, rings their timers
 // and plays the clients.
 import random
-import ./adversary { Adversary, Deed, Turn }
+import ./adversary { Adversary, Deed, NoCertificate, Turn }
 import ./block { ReplicaId, Request, Round }
 import ./cluster { Cluster }
 import ./message { Action, Event, Message }
@@ -20,6 +20,7 @@ const patience = 1s
 pub type Observation =
   | acted(replica: ReplicaId, action: Action)
   | stuck(Round)  // The round outlasted the network's patience.
+  | no_certificate(NoCertificate)
 
 type Simulation {
   script: Script,
@@ -90,7 +91,12 @@ fn Simulation.act(
   observe: fn(Duration, Observation),
 ) {
   for action in take actions {
-    for deed in @apply_script(Deed { actor, action }) {
+    deeds = @apply_script(Deed { actor, action }) catch lack {
+      observe(@timeline.now, :no_certificate(lack))
+      continue
+    }
+
+    for deed in deeds {
       observe(@timeline.now, :acted(deed.actor, deed.action))
       @perform(deed.actor, deed.action)
     }
