@@ -106,8 +106,7 @@ fn Adversary.propose_stale(
   }
 
   stale = cluster.forge_block(real.round(), certificate, [])
-  show(leader, stale, cluster.notary.committee.ids())
-    + @endorse(stale.id, endorsers, script, edit cluster)
+  show(leader, stale, script.committee.ids()) + @endorse(stale.id, endorsers, script, edit cluster)
 }
 
 // Proposes all of the script's blocks for a round, or none if any parent lacks a certificate.
@@ -151,7 +150,7 @@ fn Adversary.endorse(
   script: Script,
   edit cluster: Cluster,
 ) -> List<Deed> {
-  collector = cluster.notary.committee.leader(block.round + 1)
+  collector = script.committee.leader(block.round + 1)
   for voter in liars {
     vote = Vote { voter, block }
     cluster.sign_as_liar(vote)
@@ -163,8 +162,6 @@ fn Adversary.endorse(
 }
 
 fn overheard_certificate(block: BlockId, cluster: Cluster) -> Certificate? {
-  notary = cluster.notary
-  signers = notary.committee.ids().map(voter => notary.is_signed(voter, block))
-  certificate = Certificate { block, signers }
-  if notary.verifies(certificate) { certificate } else { none }
+  certificate = Certificate { block, signers: cluster.signers(block) }
+  if cluster.notary.verifies(certificate) { certificate } else { none }
 }

@@ -1,6 +1,6 @@
 // All the replicas together. Whoever drives a cluster may hand any event to any replica, in any
 // order, so this covers every network and every kind of liar.
-import ./block { Block, Certificate, ReplicaId, Request, Round, Vote }
+import ./block { Block, BlockId, Certificate, ReplicaId, Request, Round, Vote }
 import ./committee { Committee }
 import ./message { Action, Event }
 import ./notary { Notary }
@@ -69,6 +69,20 @@ pub fn Cluster.sign_as_liar(edit self, vote: Vote) {
   prove every id, replica in @replicas { @is_liar[id] or replica.agrees_with(@notary) } by {
     still_agrees(replica, earlier, @notary)
   }
+}
+
+// A flag for each replica, as in a certificate, that says if it has voted for a block. This counts
+// votes that were never sent, so it's for the adversary and observers. No replica can ask it.
+pub fn Cluster.signers(self, block: BlockId) -> List<Bool> {
+  List.filled_by(@replicas.size, voter => @notary.is_signed(voter, block))
+}
+
+pub fn Cluster.vote_count(self, block: BlockId) -> Int {
+  @signers(block).count(has_signed => has_signed)
+}
+
+pub fn Cluster.has_quorum(self, block: BlockId) -> Bool {
+  @vote_count(block) >= @notary.committee.quorum()
 }
 
 pub fn Cluster.liars(self) -> List<ReplicaId> { @notary.committee.ids().filter(id => @is_liar[id]) }

@@ -50,7 +50,7 @@ fn fates_of(blocks: [Block], cluster: Cluster) -> Map<BlockId, Fate> {
       :committed
     } else if has_committed_child.has(block.parent()) or fates[block.parent()] == :abandoned {
       :abandoned
-    } else if has_quorum(block.id, cluster) {
+    } else if cluster.has_quorum(block.id) {
       :certified
     } else {
       :proposed
@@ -84,7 +84,7 @@ fn decided_by_full_rules(blocks: [Block], chronicle: Chronicle, cluster: Cluster
     } else if chronicle.proposals.get(block.parent()) is some(parent) {
       // A block's ancestors are all certified, and each is from an earlier round than the next.
       first = parent.parent()
-      if first.round == block.round() - 2 and has_quorum(block.id, cluster) { decided.add(first) }
+      if first.round == block.round() - 2 and cluster.has_quorum(block.id) { decided.add(first) }
     }
   }
 
@@ -99,12 +99,4 @@ fn is_stalled(id: ReplicaId, chronicle: Chronicle, cluster: Cluster) -> Bool {
   if ledger.get(block) is not none { return false }
   while block.round > ledger.tip().round { block = chronicle.proposals[block].parent() }
   block != ledger.tip()
-}
-
-fn has_quorum(block: BlockId, cluster: Cluster) -> Bool {
-  vote_count(block, cluster) >= cluster.notary.committee.quorum()
-}
-
-pub fn vote_count(block: BlockId, cluster: Cluster) -> Int {
-  cluster.notary.committee.ids().count(voter => cluster.notary.is_signed(voter, block))
 }

@@ -3,7 +3,7 @@ import unicode
 import ./block { Block, BlockId, ReplicaId, Round, genesis, genesis_id }
 import ./chronicle { Chronicle }
 import ./cluster { Cluster }
-import ./findings { Fate, Findings, vote_count }
+import ./findings { Fate, Findings }
 import ./graph { Graph }
 import ./names
 import ./rules { Rule }
@@ -68,7 +68,7 @@ fn Picture.leader_label(self, round: Round) -> Text {
 
 fn Picture.block_rows(self, block: Block, heading: [Text], edit graph: Graph) -> List<List<Text>> {
   drawn = graph.draw(block.id, mark(@findings.fate(block.id)))
-  votes = if block.id == genesis_id { "" } else { "{vote_count(block.id, @cluster)}" }
+  votes = if block.id == genesis_id { "" } else { "{@cluster.vote_count(block.id)}" }
   cells = ["{drawn.block} {block.id}", votes, names.requests(block.requests), @remarks(block)]
   var rows: List<List<Text>> = [heading + cells]
   if drawn.fork is some(fork) { rows.push(["", "", fork]) }
