@@ -58,7 +58,8 @@ pub fn chain(cluster: Cluster, id: ReplicaId) -> Text {
 
 // A test writes a fixed script as its command line, so that a reader can run it too.
 pub fn script_for(line: Str) -> Script {
-  cli.parse<Options>("hotstuff", line.words().list()).script()
+  words = line.words().list()
+  cli.parse<Options>("hotstuff", words).script(words)
 }
 
 // These split the honest replicas without `lock`, `third` and `consecutive`, in that order.

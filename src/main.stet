@@ -10,13 +10,11 @@ import ./simulation
 // Exits with 1 if honest replicas' commits conflict, and with 2 for a mistake in the options.
 fn main() -> u8 {
   options = cli.read<Options>("hotstuff") catch e { return cli.report(e) }
-
-  // cli keeps just the last use of an option, and for a List its help would invite more.
-  if Env.args().count(word => word.cut('=').0 == "--restart") > 1 {
-    return refuse("--restart can be given only once")
+  arguments = Env.args()
+  script = options.script(arguments.map(word => word[..])) catch mismatch {
+    return cli.report(cli.invalid("hotstuff", system.unquoted_line(mismatch.message())))
   }
 
-  script = options.script() catch mismatch { return refuse(mismatch.message()) }
   var chronicle = Chronicle {}
   cluster = simulation.run(script, (at, observation) => {
     chronicle.record(observation)
@@ -25,8 +23,4 @@ fn main() -> u8 {
 
   Console.print(picture.draw(script, cluster, chronicle))
   if cluster.conflict() is none { 0 } else { 1 }
-}
-
-fn refuse(reason: Str) -> u8 {
-  cli.report(cli.invalid("hotstuff", system.unquoted_line(reason)))
 }

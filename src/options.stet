@@ -68,6 +68,7 @@ pub type Mismatch =
   | late_parent(Round, BlockId)
   | cut_of_everyone
   | no_liar
+  | second_restart
   | liar_restarts(ReplicaId)
   | lone_restart
 
@@ -80,17 +81,20 @@ pub fn Mismatch.message(self) -> Text {
     :cut_of_everyone =>
       "a cut that names every replica cuts nothing; a separate --cut for each would part them all"
     :no_liar => "--withhold needs a liar, from --two-faced, --stale or --propose"
+    :second_restart => "--restart can be given only once"
     :liar_restarts(id) => "--restart needs an honest replica, and {names.replica(id)} is a liar"
     :lone_restart => "--restart needs another replica to fetch from, so raise --replicas"
   }
 }
 
-pub fn Options.script(self) -> Script {
+// `words` is the command line that these options were read from.
+pub fn Options.script(self, words: [Str]) -> Script {
   // Nothing but --without takes a rule away.
   claim if succeeds {
     every rule: Rule { result.committee.rules.has(rule) == not @without.has(rule) }
   }
 
+  check_single_restart(words)
   for cut in @cut { @check_cut(cut) }
 
   var misconduct = Map<Round, Conduct>()
@@ -164,6 +168,12 @@ fn Options.check_proposal(self, proposal: Proposal) {
   if proposal.parent.round >= proposal.round {
     fail Mismatch.late_parent(proposal.round, proposal.parent)
   }
+}
+
+// This needs the words, since cli keeps just the last use of an option. It would keep each use in a
+// List, but then the help would say that --restart can be repeated.
+fn check_single_restart(words: [Str]) {
+  if words.count(word => word.cut('=').0 == "--restart") > 1 { fail Mismatch.second_restart }
 }
 
 fn Options.check_restart(self, restart: Restart, liars: [ReplicaId]) {
