@@ -159,6 +159,8 @@ fn Options.rounds_of(self, turns: Turns) -> List<Round> {
 fn Options.check_cut(self, cut: Cut) {
   @check_round(cut.rounds.last)
   for id in cut.group { @check_replica(id) }
+
+  // A Cut has no repeats, so it has this many replicas only if it has them all.
   if cut.group.size == @replicas { fail Mismatch.cut_of_everyone }
 }
 

@@ -22,8 +22,9 @@ pub fn Span.read(text: Str) -> Span? {
   if 1 <= first <= last { Span { first, last } } else { none }
 }
 
-// For some rounds, a group of replicas can reach each other but nobody else.
-pub data Cut { group: List<ReplicaId>, rounds: Span }
+// For some rounds, a group of replicas can reach each other but nobody else. The group has each
+// replica once. It's a list because every message searches it, and a small Set is slower.
+pub data Cut { group: List<ReplicaId>, rounds: Span } where Set.of(group).size == group.size
 
 pub Cut is Shown {
   fn text(self) -> Text { "{names.group(@group)}:{@rounds}" }
