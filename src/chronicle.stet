@@ -13,7 +13,8 @@ pub data Chronicle {
   stuck_rounds: Set<Round> = Set(),
 }
 
-pub fn Chronicle.record(edit self, observation: Observation) {
+// This is inline because it sees every action of a run, and keeps few of them.
+pub inline fn Chronicle.record(edit self, observation: Observation) {
   match observation {
     :stuck(round) => @stuck_rounds.add(round)
     :no_certificate(lack) => @uncertified_parents[lack.round] = lack.parent

@@ -21,10 +21,12 @@ type Picture {
   cluster: read Cluster,
   chronicle: read Chronicle,
   findings: Findings,
+  honest: List<ReplicaId>,
 }
 
 pub fn draw(script: Script, cluster: Cluster, chronicle: Chronicle) -> Text {
-  picture = Picture { script, cluster, chronicle, findings: Findings(cluster, chronicle) }
+  findings = Findings(cluster, chronicle)
+  picture = Picture { script, cluster, chronicle, findings, honest: cluster.honest() }
   legend = Fate.all.map(fate => "{mark(fate)} {fate.name}").join("   ")
   "{picture.tree()}\n{legend}\n\n{picture.replicas()}\n{picture.summary()}"
 }
@@ -77,10 +79,9 @@ fn Picture.block_rows(self, block: Block, heading: [Text], edit graph: Graph) ->
 
 fn Picture.remarks(self, block: Block) -> Text {
   var remarks = List<Text>()
-  honest = @cluster.honest()
-  committers = honest.filter(id => @cluster.replicas[id].ledger.tip() == block.id)
+  committers = @honest.filter(id => @cluster.replicas[id].ledger.tip() == block.id)
   if not committers.is_empty() { remarks.push("◀ commit {names.replicas(committers)}") }
-  lockers = honest.filter(id => @cluster.replicas[id].voter.lock == block.id)
+  lockers = @honest.filter(id => @cluster.replicas[id].voter.lock == block.id)
   if not lockers.is_empty() { remarks.push("◁ lock {names.replicas(lockers)}") }
   if @chronicle.refusers.get(block.id) is some(refusers) {
     remarks.push("refused by {names.replicas(refusers)}")

@@ -56,11 +56,10 @@ fn Simulation.deliver(edit self, delivery: Delivery, observe: fn(Duration, Obser
 
   actor = delivery.to
   actions = @cluster.handle(actor, delivery.event.value)
+  if actions.is_empty() { return }  // Most events lead to nothing.
   restarts = @is_restart_due(actor, actions)
   @act(actor, actions, observe)
-
-  // A restart skips the timeline, where another event of the same moment could get in first.
-  if restarts { @act(actor, @cluster.handle(actor, :restart), observe) }
+  if restarts { @restart(actor, observe) }
 }
 
 // After the last round, timers stop and the messages that are left drain away.
@@ -81,6 +80,11 @@ fn Simulation.is_restart_due(self, actor: ReplicaId, actions: [Action]) -> Bool 
   restart = @script.restart else return false
   actor == restart.replica
     and actions.any(action => action is :send(_, :vote(block)) and block.round == restart.round)
+}
+
+// This skips the timeline, where another event of the same moment could get in first.
+fn Simulation.restart(edit self, actor: ReplicaId, observe: fn(Duration, Observation)) {
+  for report in @cluster.handle(actor, :restart) { observe(@timeline.now, :acted(actor, report)) }
 }
 
 // Carries out what a replica asked for, as far as the script lets it.
