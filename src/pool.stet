@@ -46,8 +46,7 @@ pub spec fn log_of(chain: [Block]) -> [Request] {
     result.has(request) == any block in chain { block.requests.has(request) }
   }
 
-  last = chain.last() else return []
-  appended(log_of(chain[..chain.size - 1]), last.requests)
+  log_after([], chain)
 }
 
 // Executing a chain in two parts gives the same log.
